@@ -1,0 +1,19 @@
+// A small history that several modules' tests share.
+import ./anatomy/looks { Feature, Form, Looks, Trait }
+import ./ancestry { Offspring, Population, Species }
+
+fn offspring(name: Str, kind: Trait, form: Form) -> Offspring {
+  Offspring { name, home: :pond, novelty: Feature { kind, form } }
+}
+
+// Eve ─┬─ North (spike horn) ─┬─ Ann (twin spots)
+//      │                      └─ Cat (round body)
+//      └─ South (ruby shell) ─┬─ Dot (many dots)
+//                             └─ Bea (clubbed feelers)
+pub fn cousins() -> Population {
+  var population = Population(Species { name: "Eve", looks: Looks { forms: [0; 6] }, home: :pond })
+  population.split(0, offspring("North", :horns, 1), offspring("South", :shell, 1), 1)
+  population.split(0, offspring("Ann", :spots, 1), offspring("Cat", :body, 1), 2)
+  population.split(0, offspring("Dot", :spots, 2), offspring("Bea", :feelers, 1), 3)
+  population
+}
