@@ -1,0 +1,158 @@
+// Chooses what happens in each generation: one species splits, changes or dies out.
+//
+// The odds were tuned so that the classifier gets about three families in four right.
+import random { Rng }
+import ./anatomy/looks { Feature, Looks, Trait, form_count, trait_count }
+import ./ancestry { Offspring, Population, Species }
+import ./habitat { Habitat }
+import ./names
+
+pub const min_species = 7
+pub const max_species = 10
+
+const chance_of_change = 0.2
+const chance_of_split = 0.6  // as opposed to an extinction
+const chance_of_adapting = 0.35
+const rivals_for_fate = 5
+const rivals_for_novelty = 4
+
+// The parade opens after this many generations, so that there's already a tree to puzzle over.
+const prehistory = 30
+const chronicle_size = 12
+
+pub type Event =
+  | split(parent: Text, stayer: Offspring, wanderer: Offspring)
+  | changed(name: Text, novelty: Feature, home: Habitat)
+  | died(name: Text, home: Habitat)
+
+pub data Entry { generation: Int, event: Event }
+
+pub type World {
+  pub readonly population: Population,
+  pub readonly generation: Int = 0,
+  // The latest events, with the newest last.
+  pub readonly chronicle: List<Entry> = [],
+  rng: Rng,
+}
+  claim @population.living.size <= max_species
+  claim @chronicle.size <= chronicle_size
+
+// Returns a world of one species, from which all the others will descend.
+pub fn World.founded(seed: Int) -> World {
+  var rng = random.new(seed), forms: [looks.Form; trait_count] = [0; trait_count]
+  for edit form in forms { form = rng.below(form_count) }
+  name = names.invent(edit rng, _ => false)
+  founder = Species { name, looks: Looks { forms }, home: pick(edit rng, Habitat.all) }
+  World { population: Population(founder), rng }
+}
+
+pub fn World.new(seed: Int) -> World {
+  var world = World.founded(seed)
+  for _ in 0..prehistory { world = world.next() }
+  world
+}
+
+// Returns the world one generation later.
+pub fn World.next(self) -> World uses nothing {
+  claim result.generation == @generation + 1
+  claim result.population.living.size >= min(@population.living.size + 1, min_species)
+
+  generation = @generation + 1
+  var population = copy @population, rng = @rng
+  count = population.living.size
+  event = if count >= min_species and rng.chance(chance_of_change) {
+    change_one(edit population, edit rng, generation)
+  } else if count <= min_species or (count < max_species and rng.chance(chance_of_split)) {
+    split_one(edit population, edit rng, generation)
+  } else {
+    end_one(edit population, edit rng)
+  }
+
+  chronicle = @chronicle.last_items(chronicle_size - 1) + [Entry { generation, event }]
+  World { population, generation, chronicle, rng }
+}
+
+fn split_one(edit population: Population, edit rng: Rng, generation: Int) -> Event {
+  index =
+    lowest_of_draws(edit rng, population.living.map(species => species.born_in), rivals_for_fate)
+  parent = population.living[index]
+
+  stayer = Offspring {
+    name: names.invent(edit rng, name => population.remembers(name)),
+    home: parent.home,
+    novelty: choose_novelty(edit rng, population, novelties(parent.looks), parent.home),
+  }
+
+  // The sisters change different traits, which `Species.origins` relies on.
+  others = novelties(parent.looks).filter(novelty => novelty.kind != stayer.novelty.kind)
+  home = pick(edit rng, Habitat.all.filter(other => other != parent.home))
+  wanderer = Offspring {
+    name: names.invent(edit rng, name => population.remembers(name) or name == stayer.name),
+    home,
+    novelty: choose_novelty(edit rng, population, others, home),
+  }
+
+  population.split(index, stayer, wanderer, generation)
+  :split(parent.name, stayer, wanderer)
+}
+
+fn change_one(edit population: Population, edit rng: Rng, generation: Int) -> Event {
+  last_changes = population.living.map(species => species.origins.max() else panic("it has traits"))
+  index = lowest_of_draws(edit rng, last_changes, rivals_for_fate)
+  chosen = population.living[index]
+  novelty = choose_novelty(edit rng, population, novelties(chosen.looks), chosen.home)
+  population.change(index, novelty, generation)
+  :changed(chosen.name, novelty, chosen.home)
+}
+
+fn end_one(edit population: Population, edit rng: Rng) -> Event {
+  index =
+    lowest_of_draws(edit rng, population.living.map(species => species.born_in), rivals_for_fate)
+  doomed = population.living[index]
+  population.die_out(index)
+  :died(doomed.name, doomed.home)
+}
+
+// Returns every feature that a beetle with these looks doesn't have.
+fn novelties(beetle: Looks) -> List<Feature> {
+  Trait.all
+    .flat_map(kind => List.filled_by(form_count, form => Feature { kind, form }))
+    .filter(feature => beetle.form(feature.kind) != feature.form)
+}
+
+// Either adapts to `home`, which makes lookalikes, or drifts toward something rare, which gives a
+// family a badge of its own.
+fn choose_novelty(
+  edit rng: Rng,
+  population: Population,
+  options: [Feature],
+  home: Habitat,
+) -> Feature {
+  useful = options.filter(feature => habitat.favored_in(home).has(feature))
+  if not useful.is_empty() and rng.chance(chance_of_adapting) { return pick(edit rng, useful) }
+
+  bearers = options.map(feature => {
+    population.living.count(species => species.looks.feature(feature.kind) == feature)
+  })
+
+  options[lowest_of_draws(edit rng, bearers, rivals_for_novelty)]
+}
+
+// Draws some positions at random, and returns the one whose score is lowest.
+fn lowest_of_draws(edit rng: Rng, scores: [Int], draws: Size) -> Size {
+  require scores.size > 0
+
+  claim result < scores.size
+
+  var best = rng.below(scores.size)
+  for _ in 1..draws {
+    rival = rng.below(scores.size)
+    if scores[rival] < scores[best] { best = rival }
+  }
+
+  best
+}
+
+fn pick<T: Copy>(edit rng: Rng, options: [T]) -> T {
+  rng.choice(options) else panic("there's something to choose from")
+}

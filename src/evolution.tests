@@ -1,0 +1,51 @@
+test "a seed always gives the same world, and another seed another" {
+  expect World(1).population == World(1).population
+  expect World(1).population != World(2).population
+}
+
+test "a long run stays lively, and its record stays small" {
+  var world = World(each(1, -7)), splits = 0, changes = 0, deaths = 0
+  for _ in 0..1000 {
+    world = world.next()
+    match world.chronicle[chronicle_size - 1].event {
+      :split(_, _, _) => splits += 1
+      :changed(_, _, _) => changes += 1
+      :died(_, _) => deaths += 1
+    }
+
+    living = world.population.living
+    ancestors = Set.of(living.flat_map(species => copy species.lineage))
+    labels = living.map(species => species.name) + ancestors.map(elder => elder.name)
+    expect 7 <= living.size <= 10
+    expect ancestors.size == living.size - 1
+    expect Set.of(labels).size == labels.size
+  }
+
+  expect splits > 100 and changes > 100 and deaths > 100
+}
+
+test "the chronicle tells what happened" (seed: Int) {
+  before = World(seed)
+  after = before.next()
+  (earlier, later) = (before.population.specimens(), after.population.specimens())
+  gone = earlier.filter(specimen => not later.has(specimen))
+  come = later.filter(specimen => not earlier.has(specimen))
+  [was] = gone else panic("one species is affected")
+  match after.chronicle[chronicle_size - 1].event {
+    :split(parent, stayer, wanderer) => {
+      expect was.name == parent
+        and come.map(species => species.name) == [stayer.name, wanderer.name].sorted()
+      expect stayer.novelty.kind != wanderer.novelty.kind
+      expect come.all(child => differences(was, child) == 1)
+    }
+    :changed(name, novelty, _) => {
+      expect was.name == name and come.size == 1 and differences(was, come[0]) == 1
+      expect come[0].looks.feature(novelty.kind) == novelty
+    }
+    :died(name, _) => { expect was.name == name and come.is_empty() }
+  }
+}
+
+fn differences(a: looks.Specimen, b: looks.Specimen) -> Int {
+  Trait.all.count(kind => a.looks.form(kind) != b.looks.form(kind))
+}
