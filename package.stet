@@ -4,4 +4,6 @@ stet 55 sha384:26ddffcae810c9e652173bd82c143449b901fbec22662ef3d37be99e9c436ea6b
 limits src/main.stet
   may run nothing
 
+// These folders can import only each other, which keeps the true ancestry from the classifier.
 folder src/anatomy trusted
+folder src/classifier trusted
