@@ -1,0 +1,33 @@
+test "a generation passes on time, unless the parade is paused" {
+  var app = App(1)
+  for _ in 1..ticks_per_generation { app.tick() }
+  app.toggle_pause()
+  for _ in 0..200 { app.tick() }
+  expect app.world.generation == 30
+  app.toggle_pause()
+  app.tick()
+  expect app.world.generation == 31
+}
+
+test "hiding traits never changes how the beetles evolve" (seed: Int, steps: [(Trait, u8); 6]) {
+  var meddled = App(seed), left_alone = App(seed)
+  for (kind, wait) in steps {
+    meddled.toggle_hidden(kind)
+    for _ in 0..wait {
+      meddled.tick()
+      left_alone.tick()
+    }
+
+    expect meddled.world.population == left_alone.world.population
+  }
+}
+
+test "with every trait hidden, the classifier has nothing to go on but the alphabet" (seed: Int) {
+  var app = App(seed)
+  for kind in Trait.all { app.toggle_hidden(kind) }
+  expect app.proposal().leaves.is_sorted()
+  expect app.proposal().forks.all(fork => fork.lower.size == 1)
+
+  for kind in Trait.all { app.toggle_hidden(kind) }
+  expect app.proposal() == App(seed).proposal()
+}

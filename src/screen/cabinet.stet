@@ -1,0 +1,100 @@
+// The cabinet: the classifier's tree, with a row of traits for each living species.
+import extra/tui { Frame, Style }
+import /src/anatomy/looks { Trait, trait_count }
+import /src/ancestry { Species }
+import /src/app { App }
+import /src/classifier/tree { Tree }
+import /src/evolution { max_species }
+import /src/names
+import ./branches { Pen }
+import ./palette
+
+const heading_rows = 2
+const name_width = names.max_length + 2
+const home_width = 10
+const min_tree_width = max_species - 1
+const max_tree_width = 45
+
+// The rows that the cabinet needs if its species are `pitch` rows apart.
+pub fn height(pitch: Size) -> Size { heading_rows + (max_species - 1) * pitch + 1 }
+
+// Where the parts of a row go, from left to right.
+data Layout { margin: Size, tree_width: Size, trait_width: Size, pitch: Size }
+
+fn Layout.new(columns: Size, pitch: Size) -> Layout {
+  trait_width = if columns >= 110 { 8 } else { 6 }
+  spare = columns - name_width - trait_count * trait_width - home_width - 2
+  tree_width = (spare - 2).clamp(min_tree_width, max_tree_width)
+  Layout { margin: max((spare - tree_width) / 2, 0), tree_width, trait_width, pitch }
+}
+
+fn Layout.name_column(self) -> Size { @margin + @tree_width + 1 }
+
+fn Layout.trait_column(self, at: Size) -> Size {
+  @margin + @tree_width + name_width + at * @trait_width
+}
+
+fn Layout.after_traits(self) -> Size { @trait_column(trait_count) }
+fn Layout.row(self, leaf: Size) -> Size { heading_rows + leaf * @pitch }
+
+pub fn draw(edit frame: Frame, state: App, pitch: Size) {
+  layout = Layout(frame.columns, pitch)
+  proposal = state.proposal()
+  draw_headings(edit frame, state, proposal, layout)
+
+  pens = List.filled_by(proposal.forks.size, at => working_pen(at, state.join_in_hand()))
+  frame.put_frame(
+    layout.margin,
+    heading_rows,
+    branches.draw(proposal, pens, layout.tree_width, pitch, :left),
+  )
+
+  for at, name in proposal.leaves {
+    species = state.world.population.named(name) else panic("every leaf is a living species")
+    draw_species(edit frame, state, species, layout, layout.row(at))
+  }
+}
+
+// The classifier inks its tree in one join at a time.
+fn working_pen(fork: Size, in_hand: Size?) -> Pen {
+  match in_hand {
+    some(at) if fork == at => Pen { style: palette.busy, mark: '●' }
+    some(at) if fork > at => Pen { style: palette.faint }
+    else => Pen { style: palette.brass }
+  }
+}
+
+fn draw_headings(edit frame: Frame, state: App, proposal: Tree, layout: Layout) {
+  frame.put(0, 0, "─".repeat(frame.columns), palette.faint)
+  frame.put(layout.margin - 1, 0, " The classifier ", palette.heading)
+  frame.put(layout.margin, 1, activity(state, proposal), palette.faint)
+  for at, kind in Trait.all {
+    style = if state.hidden.has(kind) { Style { dim: true, strike: true } } else { palette.heading }
+    frame.put(layout.trait_column(at) - 1, 0, " {at + 1} ", palette.plain)
+    frame.put(layout.trait_column(at), 1, kind.name, style)
+  }
+
+  frame.put(layout.after_traits() + 3, 1, "home", palette.faint)
+}
+
+fn activity(state: App, proposal: Tree) -> Text {
+  if state.hidden.size == trait_count { return "blindfolded: A to Z" }
+  if state.join_in_hand() is some(at) and at < proposal.forks.size {
+    return "making join {at + 1} of {proposal.forks.size}"
+  }
+
+  "proposes {proposal.forks.size} families"
+}
+
+fn draw_species(edit frame: Frame, state: App, species: Species, layout: Layout, row: Size) {
+  frame.put(layout.name_column(), row, species.name, palette.of_shell(species.looks.shell()))
+  for at, kind in Trait.all {
+    if state.hidden.has(kind) {
+      frame.put(layout.trait_column(at), row, "░░░░░", palette.faint)
+    } else {
+      frame.put(layout.trait_column(at), row, species.looks.feature(kind).word(), palette.plain)
+    }
+  }
+
+  frame.put(layout.after_traits() + 3, row, species.home.name, palette.faint)
+}

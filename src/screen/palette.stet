@@ -1,0 +1,17 @@
+// These are middle tones, so that they can be read on a light terminal or a dark one.
+import extra/tui { Style }
+import /src/anatomy/looks { Shell }
+
+pub const plain = Style {}
+pub const faint = Style { dim: true }
+pub const brass = Style { color: :numbered(137) }
+pub const heading = Style { ..brass, bold: true }
+pub const busy = Style { color: :cyan, bold: true }
+
+pub table of_shell(shell: Shell) -> Style {
+  :jade  => Style { color: :numbered(36) }
+  :ruby  => Style { color: :numbered(168) }
+  :amber => Style { color: :numbered(172) }
+  :azure => Style { color: :numbered(33) }
+  :plum  => Style { color: :numbered(135) }
+}
