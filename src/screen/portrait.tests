@@ -1,0 +1,25 @@
+import extra/tui { Frame }
+import /src/anatomy/looks { Form }
+
+fn picture(forms: [Form; 6], rows: Size, stride: F64) -> Text {
+  var frame = Frame.new((width(rows), rows))
+  engrave(Looks { forms }, rows, stride, natural_inks(Looks { forms })).print(edit frame, 0, 0)
+  frame.runs().map(row => tui.format_runs(row, :ansi256)).join("\n")
+}
+
+test "every form of every trait looks different, even in a small portrait" (forms: [Form; 6]) {
+  for kind in 0..6 {
+    var variant = forms, pictures = Set<Text>()
+    for form in 0..5 {
+      variant[kind] = form
+      pictures.add(picture(variant, 6, 0.0))
+    }
+
+    expect pictures.size == 5
+  }
+}
+
+test "every kind of leg moves" {
+  forms: [Form; 6] = [0, 0, each(0..5), 1, 0, 0]
+  expect picture(forms, 6, -1.0) != picture(forms, 6, 1.0)
+}
