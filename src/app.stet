@@ -3,6 +3,7 @@ import ./anatomy/looks { Trait }
 import ./classifier/classifier
 import ./classifier/tree { Tree }
 import ./evolution { World }
+import ./parade { Parade }
 
 pub const ticks_per_generation = 64
 const ticks_per_join = 4
@@ -11,6 +12,7 @@ pub type App {
   pub readonly world: World,
   // How far the present generation has run.
   pub readonly ticks: Size = 0,
+  pub readonly parade: Parade,
   pub readonly is_paused: Bool = false,
   pub readonly hidden: List<Trait> = [],
   // How long the classifier has been working on its present tree.
@@ -21,7 +23,10 @@ pub type App {
     identical(@world, old @world) and @ticks == old @ticks
   }
 
-pub fn App.new(seed: Int) -> App { App { world: World(seed) } }
+pub fn App.new(seed: Int) -> App {
+  world = World(seed)
+  App { parade: Parade(world.population), world }
+}
 
 pub fn App.tick(edit self) {
   // What time does to the world depends on the pause, and on no other choice of the user's.
@@ -32,6 +37,7 @@ pub fn App.tick(edit self) {
   if @is_paused { return }
   @ticks += 1
   @sorting_ticks += 1
+  @parade.tick(@world.population)
   if @ticks == ticks_per_generation { @next_generation() }
 }
 
@@ -39,6 +45,7 @@ pub fn App.next_generation(edit self) {
   claim identical(@world, (old @world).next()) and @ticks == 0
 
   @world = @world.next()
+  @parade.refresh(@world.population)
   @ticks = 0
   @sorting_ticks = 0
 }

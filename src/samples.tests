@@ -2,7 +2,7 @@
 import ./anatomy/looks { Feature, Form, Looks, Trait }
 import ./ancestry { Offspring, Population, Species }
 
-fn offspring(name: Str, kind: Trait, form: Form) -> Offspring {
+pub fn offspring(name: Str, kind: Trait, form: Form) -> Offspring {
   Offspring { name, home: :pond, novelty: Feature { kind, form } }
 }
 

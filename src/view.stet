@@ -6,8 +6,12 @@ import ./app { App }
 import ./screen/cabinet
 import ./screen/notes
 import ./screen/palette
+import ./screen/procession
 
 const tick_time = 80ms
+const roomy_rows = 36
+const min_note_rows = 3
+const min_parade_rows = 5
 const trait_keys: [Char; looks.trait_count] = ['1', '2', '3', '4', '5', '6']
 
 pub fn show(edit state: App) {
@@ -15,7 +19,7 @@ pub fn show(edit state: App) {
   handle_keys(edit state)
 
   title_line(state)
-  ui.with_size((_, rows) => exhibits(state, rows))
+  ui.with_size((columns, rows) => exhibits(state, columns, rows))
   key_line(state)
 }
 
@@ -37,8 +41,17 @@ fn title_line(state: App) {
   })
 }
 
-fn exhibits(state: App, rows: Size) {
-  pitch = if rows >= 36 { 2 } else { 1 }
+// The cabinet and the notes get their rows first, and the parade grows with what's left.
+fn exhibits(state: App, columns: Size, rows: Size) {
+  pitch = if rows >= roomy_rows { 2 } else { 1 }
+  free = rows - cabinet.height(pitch)
+  parade_rows = min(min(free - min_note_rows, free * 7 / 10), max(columns / 10, 7))
+  if parade_rows >= min_parade_rows {
+    ui.canvas(height: :fixed(parade_rows), (edit frame) => {
+      procession.draw(edit frame, state.parade, state.world)
+    })
+  }
+
   ui.canvas(
     height: :fixed(cabinet.height(pitch)),
     (edit frame) => cabinet.draw(edit frame, state, pitch),

@@ -57,3 +57,16 @@ test "a digit covers its trait's column, and uncovers it again" {
   expect visitor.press("3") == before
   expect visitor.press("123456").contains("blindfolded")
 }
+
+fn engraving(screen: Str) -> List<Char> { screen.char_list().filter(glyph => glyph is '⠁'..='⣿') }
+
+test "the beetles march, and give way to the tree on a short screen" {
+  var visitor = Visitor(1)
+  before = engraving(visitor.wait(0))
+  expect before.size > 100 and engraving(visitor.wait(2)) != before
+
+  visitor.session.resize((80, 17))
+  screen = visitor.wait(0)
+  expect engraving(screen).is_empty()
+  expect visitor.state.proposal().leaves.all(name => screen.contains(name))
+}

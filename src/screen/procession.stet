@@ -1,0 +1,41 @@
+// Draws the parade, with a label under each beetle.
+import math { tau }
+import extra/tui { Frame, Run }
+import /src/ancestry { Species }
+import /src/evolution { World }
+import /src/parade { Parade, ticks_per_marcher }
+import ./palette
+import ./portrait { Inks }
+
+const strides_per_marcher = 5.0
+const generations_as_new = 2
+const ghost_inks = Inks { shell: palette.faint, limbs: palette.faint }
+
+pub fn draw(edit frame: Frame, shown: Parade, world: World) {
+  portrait_rows = Size.of(frame.rows - 1) else return
+  width = portrait.width(portrait_rows)
+  spacing = max(width + 1, frame.columns.ceil_div(parade.length - 1))
+  for at, marcher in shown.marchers {
+    column = (at - 1) * spacing + shown.ticks * spacing / ticks_per_marcher
+    if column >= frame.columns { break }
+
+    // Each species walks out of step with the others.
+    strides = strides_per_marcher * F64(shown.ticks) / F64(ticks_per_marcher)
+    stride = (tau * strides + F64(marcher.born_in)).sin()
+    is_alive = world.population.named(marcher.name) is not none
+    inks = if is_alive { portrait.natural_inks(marcher.looks) } else { ghost_inks }
+    portrait.engrave(marcher.looks, portrait_rows, stride, inks).print(edit frame, column, 0)
+
+    label = [
+      Run { text: marcher.name, style: inks.shell },
+      remark(marcher, is_alive, world.generation),
+    ]
+    frame.put_row(column + (width - tui.row_width(label)) / 2, portrait_rows, label)
+  }
+}
+
+fn remark(marcher: Species, is_alive: Bool, generation: Int) -> Run {
+  if not is_alive { return Run { text: " †", style: palette.faint } }
+  is_new = generation - marcher.born_in < generations_as_new
+  Run { text: if is_new { " new!" } else { "" }, style: palette.busy }
+}
