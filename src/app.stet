@@ -4,6 +4,7 @@ import ./classifier/classifier
 import ./classifier/tree { Tree }
 import ./evolution { World }
 import ./parade { Parade }
+import ./report { Report }
 
 pub const ticks_per_generation = 64
 const ticks_per_join = 4
@@ -15,6 +16,9 @@ pub type App {
   pub readonly parade: Parade,
   pub readonly is_paused: Bool = false,
   pub readonly hidden: List<Trait> = [],
+  pub readonly is_revealed: Bool = false,
+  // The members of the false family that the user last chose to look at.
+  chosen_family: List<Text> = [],
   // How long the classifier has been working on its present tree.
   sorting_ticks: Size = 0,
 }
@@ -61,6 +65,18 @@ pub fn App.toggle_hidden(edit self, kind: Trait) {
 
   if @hidden.has(kind) { @hidden.retain(other => other != kind) } else { @hidden.push(kind) }
   @sorting_ticks = 0
+}
+
+pub fn App.toggle_reveal(edit self) { @is_revealed = not @is_revealed }
+
+pub fn App.move_focus(edit self, places: Int) {
+  if @findings() is some(findings) { @chosen_family = findings.members_after(places) }
+}
+
+// Returns the verdicts on the classifier's tree, if the truth is revealed.
+pub fn App.findings(self) -> Report? {
+  if not @is_revealed { return none }
+  Report(@proposal(), @world.population.living, @hidden, @chosen_family)
 }
 
 // Returns the classifier's tree. It's cheap to build, so it's never stored and can't go stale.

@@ -15,22 +15,25 @@ pub data Mistake {
 
 pub type Verdict = correct(Ancestor) | mistaken(Mistake)
 
-pub spec fn are_the_descendants(family: [Text], elder: Ancestor, living: [Species]) -> Bool {
+spec fn are_the_descendants(family: [Text], elder: Ancestor, living: [Species]) -> Bool {
   (every name in family {
     any species in living { species.name == name }
   }) and every species in living { family.has(species.name) == species.lineage.has(elder) }
 }
 
+// A family is correct if, and only if, it's exactly the living descendants of one ancestor.
+pub spec fn is_just(verdict: Verdict, fork: Fork, living: [Species]) -> Bool {
+  family = fork.upper + fork.lower
+  match verdict {
+    :correct(elder) => are_the_descendants(family, elder, living)
+    :mistaken(_) => every elder: Ancestor { not are_the_descendants(family, elder, living) }
+  }
+}
+
 pub fn judge(fork: Fork, living: [Species], hidden: [Trait]) -> Verdict {
   require fork.upper.size > 0
 
-  // A family is correct if, and only if, it's exactly the living descendants of one ancestor.
-  claim if result is :correct(elder) { are_the_descendants(fork.upper + fork.lower, elder, living) }
-  claim if result is :mistaken(_) {
-    every elder: Ancestor {
-      not are_the_descendants(fork.upper + fork.lower, elder, living)
-    }
-  }
+  claim is_just(result, fork, living)
 
   family = fork.members()
   if head_of(family, living) is some(head) { return :correct(head) }

@@ -26,6 +26,9 @@ pub fn show(edit state: App) {
 fn handle_keys(edit state: App) {
   if ui.is_pressed(:char(' ')) { state.toggle_pause() }
   if ui.is_pressed(:char('n')) { state.next_generation() }
+  if ui.is_pressed(:char('r')) { state.toggle_reveal() }
+  if ui.is_pressed(:left) { state.move_focus(-1) }
+  if ui.is_pressed(:right) { state.move_focus(1) }
   if ui.is_pressed(:char('q')) { ui.quit() }
   for at, kind in Trait.all {
     if ui.is_pressed(:char(trait_keys[at])) { state.toggle_hidden(kind) }
@@ -56,19 +59,26 @@ fn exhibits(state: App, columns: Size, rows: Size) {
     height: :fixed(cabinet.height(pitch)),
     (edit frame) => cabinet.draw(edit frame, state, pitch),
   )
-  ui.column(
-    padding: (1, 0),
-    () => ui.with_size((_, spare) => notes.chronicle(state.world.chronicle, spare)),
-  )
+  ui.column(padding: (1, 0), () => field_notes(state))
+}
+
+fn field_notes(state: App) {
+  ui.with_size((columns, rows) => match state.findings() {
+    some(findings) => notes.inquest(findings, state.world.population.living, columns, rows)
+    none => notes.chronicle(state.world.chronicle, rows)
+  })
 }
 
 fn key_line(state: App) {
-  keys = [
+  var keys: List<(Str, Str)> = [
     ("space", if state.is_paused { "march" } else { "pause" }),
     ("n", "next"),
     ("1-6", "hide a trait"),
-    ("q", "quit"),
+    ("r", if state.is_revealed { "conceal" } else { "reveal the true ancestry" }),
   ]
+
+  if state.is_revealed { keys.push(("←→", "false families")) }
+  keys.push(("q", "quit"))
 
   var runs = List<Run>()
   for (key, action) in keys {

@@ -1,3 +1,5 @@
+import ./report { Report }
+
 // Someone sitting at the toy, with no real terminal.
 type Visitor { state: App, session: ui.Session }
 
@@ -69,4 +71,54 @@ test "the beetles march, and give way to the tree on a short screen" {
   screen = visitor.wait(0)
   expect engraving(screen).is_empty()
   expect visitor.state.proposal().leaves.all(name => screen.contains(name))
+}
+
+const right_arrow = "\x1b[C"
+const left_arrow = "\x1b[D"
+
+// Pauses, reveals the truth and steps on until at least two families are false.
+fn fooled_twice() -> Visitor {
+  var visitor = Visitor(4)
+  _ = visitor.press(" r")
+  while visitor.findings().false_families.size < 2 { _ = visitor.press("n") }
+  visitor
+}
+
+fn Visitor.findings(self) -> Report { @state.findings() else panic("the truth is revealed") }
+
+test "no verdict shows until the truth is revealed" {
+  var visitor = Visitor(3)
+  before = visitor.press(" ")
+  expect not before.contains("✓") and not before.contains("✗")
+
+  screen = visitor.press("r")
+  expect screen.contains("7 of 8 correct") and screen.count("✓") == 7
+  expect screen.lines().any(line => line.contains("✗─") and line.contains("─ Lucax"))
+  expect screen.contains("False family 1 of 1: Lucax and Ptinisca")
+  expect screen.contains("also gave rise to Rutator") and screen.contains("No lookalike")
+  expect visitor.press("r") == before
+}
+
+test "the arrows go round the false families, lighting up their members and lookalikes" {
+  var visitor = fooled_twice()
+  families = visitor.findings().false_families
+  expect families.any(family => family.mistake.lookalikes.size > 0)
+  for family in families + families {
+    var lit = family.members + ["paused"]
+    for alike in family.mistake.lookalikes { lit.grow_by(alike.bearers.size, alike.feature.word()) }
+    expect visitor.lit_words().sorted() == lit.sorted()
+    if family.mistake.lookalikes.first() is some(chief) {
+      expect visitor.press("").contains(chief.feature.phrase())
+    }
+
+    _ = visitor.press(right_arrow)
+  }
+
+  expect visitor.press(left_arrow).contains("False family {families.size} of")
+}
+
+// Returns each single word that's in reverse video.
+fn Visitor.lit_words(edit self) -> List<Text> {
+  lit = @look().runs().flat_map(row => row.filter(run => run.style.reverse))
+  lit.map(run => "{run.text.trim()}").filter(text => not text.has(' '))
 }

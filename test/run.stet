@@ -32,6 +32,8 @@ fn main() {
   wait_for(terminal, edit screen, "paused")
   terminal.add("3".bytes)
   wait_for(terminal, edit screen, "░░░░░")
+  terminal.add("r".bytes)
+  wait_for(terminal, edit screen, "correct")
   terminal.add("q".bytes)
 
   // Read to the end, since it can't end while the terminal's buffer is full.

@@ -6,6 +6,7 @@ import /src/app { App }
 import /src/classifier/tree { Tree }
 import /src/evolution { max_species }
 import /src/names
+import /src/report { Report }
 import ./branches { Pen }
 import ./palette
 
@@ -40,9 +41,14 @@ fn Layout.row(self, leaf: Size) -> Size { heading_rows + leaf * @pitch }
 pub fn draw(edit frame: Frame, state: App, pitch: Size) {
   layout = Layout(frame.columns, pitch)
   proposal = state.proposal()
-  draw_headings(edit frame, state, proposal, layout)
+  findings = state.findings()
+  draw_headings(edit frame, state.hidden, activity(state, proposal, findings), layout)
 
-  pens = List.filled_by(proposal.forks.size, at => working_pen(at, state.join_in_hand()))
+  pens = List.filled_by(proposal.forks.size, at => match findings {
+    some(found) => verdict_pen(at, found)
+    none => working_pen(at, state.join_in_hand())
+  })
+
   frame.put_frame(
     layout.margin,
     heading_rows,
@@ -51,7 +57,7 @@ pub fn draw(edit frame: Frame, state: App, pitch: Size) {
 
   for at, name in proposal.leaves {
     species = state.world.population.named(name) else panic("every leaf is a living species")
-    draw_species(edit frame, state, species, layout, layout.row(at))
+    draw_species(edit frame, species, state.hidden, findings, layout, layout.row(at))
   }
 }
 
@@ -64,12 +70,20 @@ fn working_pen(fork: Size, in_hand: Size?) -> Pen {
   }
 }
 
-fn draw_headings(edit frame: Frame, state: App, proposal: Tree, layout: Layout) {
+fn verdict_pen(fork: Size, findings: Report) -> Pen {
+  match findings.verdicts[fork] {
+    :correct(_) => Pen { style: palette.correct, mark: '✓' }
+    :mistaken(_) if findings.focused()?.fork == fork => Pen { style: palette.accused, mark: '✗' }
+    :mistaken(_) => Pen { style: palette.mistaken, mark: '✗' }
+  }
+}
+
+fn draw_headings(edit frame: Frame, hidden: [Trait], status: Str, layout: Layout) {
   frame.put(0, 0, "─".repeat(frame.columns), palette.faint)
   frame.put(layout.margin - 1, 0, " The classifier ", palette.heading)
-  frame.put(layout.margin, 1, activity(state, proposal), palette.faint)
+  frame.put(layout.margin, 1, status, palette.faint)
   for at, kind in Trait.all {
-    style = if state.hidden.has(kind) { Style { dim: true, strike: true } } else { palette.heading }
+    style = if hidden.has(kind) { Style { dim: true, strike: true } } else { palette.heading }
     frame.put(layout.trait_column(at) - 1, 0, " {at + 1} ", palette.plain)
     frame.put(layout.trait_column(at), 1, kind.name, style)
   }
@@ -77,7 +91,11 @@ fn draw_headings(edit frame: Frame, state: App, proposal: Tree, layout: Layout) 
   frame.put(layout.after_traits() + 3, 1, "home", palette.faint)
 }
 
-fn activity(state: App, proposal: Tree) -> Text {
+fn activity(state: App, proposal: Tree, findings: Report?) -> Text {
+  if findings is some(found) {
+    return "{found.verdicts.size - found.false_families.size} of {found.verdicts.size} correct"
+  }
+
   if state.hidden.size == trait_count { return "blindfolded: A to Z" }
   if state.join_in_hand() is some(at) and at < proposal.forks.size {
     return "making join {at + 1} of {proposal.forks.size}"
@@ -86,15 +104,43 @@ fn activity(state: App, proposal: Tree) -> Text {
   "proposes {proposal.forks.size} families"
 }
 
-fn draw_species(edit frame: Frame, state: App, species: Species, layout: Layout, row: Size) {
-  frame.put(layout.name_column(), row, species.name, palette.of_shell(species.looks.shell()))
+fn draw_species(
+  edit frame: Frame,
+  species: Species,
+  hidden: [Trait],
+  findings: Report?,
+  layout: Layout,
+  row: Size,
+) {
+  frame.put(layout.name_column(), row, species.name, name_style(species, findings))
   for at, kind in Trait.all {
-    if state.hidden.has(kind) {
+    if hidden.has(kind) {
       frame.put(layout.trait_column(at), row, "░░░░░", palette.faint)
     } else {
-      frame.put(layout.trait_column(at), row, species.looks.feature(kind).word(), palette.plain)
+      style = trait_style(species.name, kind, findings)
+      frame.put(layout.trait_column(at), row, species.looks.feature(kind).word(), style)
     }
   }
 
   frame.put(layout.after_traits() + 3, row, species.home.name, palette.faint)
+}
+
+fn name_style(species: Species, findings: Report?) -> Style {
+  is_accused =
+    findings is some(found) and found.focused() is some(family) and family.members.has(species.name)
+  if is_accused {
+    Style { ..palette.accused, reverse: true }
+  } else {
+    palette.of_shell(species.looks.shell())
+  }
+}
+
+fn trait_style(name: Str, kind: Trait, findings: Report?) -> Style {
+  found = findings else return palette.plain
+  if found.focused() is some(family) and family.blames(name, kind) {
+    return palette.accused_lookalike
+  }
+
+  if found.false_families.any(other => other.blames(name, kind)) { return palette.lookalike }
+  palette.plain
 }

@@ -1,7 +1,11 @@
 // The field notes below the cabinet.
 import extra/term_ui as ui
+import extra/tui { Run }
+import /src/ancestry { Species }
 import /src/evolution { Entry, Event }
 import /src/habitat
+import /src/report { Report }
+import /src/verdict { Lookalike }
 import ./palette
 
 fn describe(event: Event) -> Text {
@@ -23,4 +27,65 @@ pub fn chronicle(entries: [Entry], rows: Size) {
   }
 }
 
+// Explains the false family that has the focus. It takes three rows, and says more if there's room.
+pub fn inquest(findings: Report, living: [Species], columns: Size, rows: Size) {
+  family = findings.focused() else return ui.label(
+    "✓ Every family is true. The classifier hasn't been fooled, for now.",
+    style: palette.correct,
+  )
+
+  mistake = family.mistake
+  title = "✗ False family {findings.focus + 1} of {findings.false_families.size}: "
+  ui.label(with_list(title, family.members, columns), style: palette.accused)
+  ui.label(
+    with_list(
+      "  Their nearest ancestor, {mistake.nearest.name}, also gave rise to ",
+      mistake.left_out,
+      columns,
+    )
+  )
+
+  if mistake.lookalikes.is_empty() {
+    ui.label("  No lookalike made this join: any likeness that it saw was inherited.")
+  } else if mistake.lookalikes.size > rows - 2 {
+    phrases = mistake.lookalikes.map(alike => alike.feature.phrase())
+    ui.label(with_list("  Lookalikes that arose separately: ", phrases, columns))
+  } else {
+    for alike in mistake.lookalikes { lookalike_line(alike, living) }
+  }
+}
+
+fn lookalike_line(alike: Lookalike, living: [Species]) {
+  bearers = living.filter(species => alike.bearers.has(species.name))
+  origins = Set.of(bearers.map(species => species.origin(alike.feature.kind))).keys().sorted()
+  dates = prose_list(origins.map(generation => "{generation}"))
+  runs: List<Run> = [
+    Run { text: "  Lookalike: " },
+    Run { text: alike.feature.phrase(), style: palette.accused_lookalike },
+    Run { text: " arose separately in generations {dates}" },
+  ]
+
+  ui.styled_text(runs, wraps: false)
+}
+
+// Ends a line with as many of the items as fit, and a count of the rest.
+fn with_list(start: Str, items: [Text], columns: Size) -> Text {
+  var line = "{start}{prose_list(items)}"
+  for shown in reverse 1..items.size {
+    if line.char_count() <= columns { break }
+    line = "{start}{items[..shown].join(", ")} and {items.size - shown} more"
+  }
+
+  line
+}
+
+fn prose_list(items: [Text]) -> Text {
+  if items.size < 2 { return items.join("") }
+  "{items[..items.size - 1].join(", ")} and {items[items.size - 1]}"
+}
+
+expect with_list("> ", ["Dorcella", "Troxella", "Vespella"], 33)
+  == "> Dorcella, Troxella and Vespella"
+
+expect with_list("> ", ["Dorcella", "Troxella", "Vespella"], 30) == "> Dorcella and 2 more"
 expect describe(:died("Troxa", :dunes)) == "Troxa dies out on the dunes †"

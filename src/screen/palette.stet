@@ -7,6 +7,11 @@ pub const faint = Style { dim: true }
 pub const brass = Style { color: :numbered(137) }
 pub const heading = Style { ..brass, bold: true }
 pub const busy = Style { color: :cyan, bold: true }
+pub const correct = Style { color: :green }
+pub const mistaken = Style { color: :red }
+pub const accused = Style { color: :red, bold: true }
+pub const lookalike = Style { color: :yellow, underline: true }
+pub const accused_lookalike = Style { color: :yellow, reverse: true }
 
 pub table of_shell(shell: Shell) -> Style {
   :jade  => Style { color: :numbered(36) }
