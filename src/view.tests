@@ -104,7 +104,8 @@ test "the arrows go round the false families, lighting up their members and look
   families = visitor.findings().false_families
   expect families.any(family => family.mistake.lookalikes.size > 0)
   for family in families + families {
-    var lit = family.members + ["paused"]
+    // The members are lit in both trees.
+    var lit = family.members + family.members + ["paused"]
     for alike in family.mistake.lookalikes { lit.grow_by(alike.bearers.size, alike.feature.word()) }
     expect visitor.lit_words().sorted() == lit.sorted()
     if family.mistake.lookalikes.first() is some(chief) {
@@ -121,4 +122,29 @@ test "the arrows go round the false families, lighting up their members and look
 fn Visitor.lit_words(edit self) -> List<Text> {
   lit = @look().runs().flat_map(row => row.filter(run => run.style.reverse))
   lit.map(run => "{run.text.trim()}").filter(text => not text.has(' '))
+}
+
+test "the true tree hangs beside the classifier's, with the real sisters together" {
+  var visitor = Visitor(3)
+  screen = visitor.press("r")
+  expect screen.contains("True ancestry")
+
+  // A row's words are a name, six traits and the name in the true tree.
+  true_order = screen.lines()
+    .filter(line => line.contains("─ "))
+    .filter_map(line => line.words().filter(word => word[0].is_letter()).get(7))
+
+  expect true_order.join(" ").ends_with("Ptinisca Lucax Rutator")
+}
+
+test "any keys work on a screen of any size" (seed: Int, columns: u8, rows: u8, choices: [u8; 8]) {
+  keys = [" ", "n", "r", "1", "2", "3", "4", "5", "6", left_arrow, right_arrow]
+  var visitor = Visitor(seed, (columns, rows / 4)), expected = App(seed)
+  for choice in choices {
+    key = keys[choice % keys.size]
+    _ = visitor.press(key)
+    if key == "n" { expected.next_generation() }
+  }
+
+  expect visitor.state.world.population == expected.world.population
 }

@@ -33,7 +33,7 @@ fn main() {
   terminal.add("3".bytes)
   wait_for(terminal, edit screen, "░░░░░")
   terminal.add("r".bytes)
-  wait_for(terminal, edit screen, "correct")
+  wait_for(terminal, edit screen, "True ancestry")
   terminal.add("q".bytes)
 
   // Read to the end, since it can't end while the terminal's buffer is full.

@@ -6,27 +6,33 @@ import /src/app { App }
 import /src/classifier/tree { Tree }
 import /src/evolution { max_species }
 import /src/names
+import /src/pedigree
 import /src/report { Report }
 import ./branches { Pen }
 import ./palette
+import ./plate { Plate, dots_across, dots_down }
 
 const heading_rows = 2
 const name_width = names.max_length + 2
-const home_width = 10
+const home_width = 12
 const min_tree_width = max_species - 1
 const max_tree_width = 45
 
 // The rows that the cabinet needs if its species are `pitch` rows apart.
 pub fn height(pitch: Size) -> Size { heading_rows + (max_species - 1) * pitch + 1 }
 
-// Where the parts of a row go, from left to right.
-data Layout { margin: Size, tree_width: Size, trait_width: Size, pitch: Size }
+// From left to right, a row has the classifier's tree, a name and the traits. Then comes the home,
+// or once the truth is revealed, a thread to the name in the true tree.
+data Layout { margin: Size, tree_width: Size, trait_width: Size, thread_width: Size, pitch: Size }
 
-fn Layout.new(columns: Size, pitch: Size) -> Layout {
-  trait_width = if columns >= 110 { 8 } else { 6 }
-  spare = columns - name_width - trait_count * trait_width - home_width - 2
-  tree_width = (spare - 2).clamp(min_tree_width, max_tree_width)
-  Layout { margin: max((spare - tree_width) / 2, 0), tree_width, trait_width, pitch }
+fn Layout.new(columns: Size, pitch: Size, is_revealed: Bool) -> Layout {
+  trait_width = if columns >= 120 { 8 } else { 6 }
+  thread_width = if columns >= 96 { 9 } else { 0 }
+  (trees, tail) = if is_revealed { (2, thread_width + name_width - 1) } else { (1, home_width) }
+  spare = columns - name_width - trait_count * trait_width - tail
+  tree_width = ((spare - 2) / trees).clamp(min_tree_width, max_tree_width)
+  margin = max((spare - trees * tree_width) / 2, 0)
+  Layout { margin, tree_width, trait_width, thread_width, pitch }
 }
 
 fn Layout.name_column(self) -> Size { @margin + @tree_width + 1 }
@@ -39,7 +45,7 @@ fn Layout.after_traits(self) -> Size { @trait_column(trait_count) }
 fn Layout.row(self, leaf: Size) -> Size { heading_rows + leaf * @pitch }
 
 pub fn draw(edit frame: Frame, state: App, pitch: Size) {
-  layout = Layout(frame.columns, pitch)
+  layout = Layout(frame.columns, pitch, state.is_revealed)
   proposal = state.proposal()
   findings = state.findings()
   draw_headings(edit frame, state.hidden, activity(state, proposal, findings), layout)
@@ -55,10 +61,69 @@ pub fn draw(edit frame: Frame, state: App, pitch: Size) {
     branches.draw(proposal, pens, layout.tree_width, pitch, :left),
   )
 
-  for at, name in proposal.leaves {
-    species = state.world.population.named(name) else panic("every leaf is a living species")
+  population = state.world.population
+  listed = proposal.leaves.map(name => {
+    copy (population.named(name) else panic("every leaf is a living species"))
+  })
+
+  for at, species in listed {
     draw_species(edit frame, species, state.hidden, findings, layout, layout.row(at))
   }
+
+  if state.is_revealed {
+    draw_truth(
+      edit frame,
+      pedigree.true_tree(population, proposal.leaves),
+      listed,
+      findings,
+      layout,
+    )
+  } else {
+    draw_homes(edit frame, listed, layout)
+  }
+}
+
+fn draw_homes(edit frame: Frame, listed: [Species], layout: Layout) {
+  column = layout.after_traits() + 3
+  frame.put(column, 1, "home", palette.faint)
+  for at, species in listed {
+    frame.put(column, layout.row(at), species.home.name, palette.faint)
+  }
+}
+
+// `listed` is in the order of the classifier's tree. Threads cross where the two trees disagree.
+fn draw_truth(
+  edit frame: Frame,
+  truth: Tree,
+  listed: [Species],
+  findings: Report?,
+  layout: Layout,
+) {
+  name_column = layout.after_traits() + layout.thread_width
+  tree_column = name_column + names.max_length + 1
+  title = " True ancestry "
+  frame.put(tree_column + layout.tree_width + 1 - title.size, 0, title, palette.heading)
+  pens = List.filled(truth.forks.size, Pen { style: palette.brass })
+  frame.put_frame(
+    tree_column,
+    heading_rows,
+    branches.draw(truth, pens, layout.tree_width, layout.pitch, :right),
+  )
+
+  var threads = Plate(max(layout.thread_width - 1, 0), frame.rows)
+  for at, species in listed {
+    place = truth.leaves.find(species.name) else panic("both trees have the same leaves")
+    frame.put(name_column, layout.row(place), species.name, name_style(species, findings))
+    from = (0.0, F64(layout.row(at) * dots_down + 2))
+    to = (F64(threads.columns * dots_across - 1), F64(layout.row(place) * dots_down + 2))
+    threads.line(
+      from,
+      to,
+      if at == place { palette.faint } else { palette.of_shell(species.looks.shell()) },
+    )
+  }
+
+  threads.print(edit frame, layout.after_traits(), 0)
 }
 
 // The classifier inks its tree in one join at a time.
@@ -87,8 +152,6 @@ fn draw_headings(edit frame: Frame, hidden: [Trait], status: Str, layout: Layout
     frame.put(layout.trait_column(at) - 1, 0, " {at + 1} ", palette.plain)
     frame.put(layout.trait_column(at), 1, kind.name, style)
   }
-
-  frame.put(layout.after_traits() + 3, 1, "home", palette.faint)
 }
 
 fn activity(state: App, proposal: Tree, findings: Report?) -> Text {
@@ -121,8 +184,6 @@ fn draw_species(
       frame.put(layout.trait_column(at), row, species.looks.feature(kind).word(), style)
     }
   }
-
-  frame.put(layout.after_traits() + 3, row, species.home.name, palette.faint)
 }
 
 fn name_style(species: Species, findings: Report?) -> Style {
