@@ -23,7 +23,7 @@ pub type App {
   sorting_ticks: Size = 0,
 }
   // Only time moves evolution along. Hiding a trait can't touch it, or even delay it.
-  claim every method except [tick, next_generation] {
+  claim every method except [tick, step, next_generation] {
     identical(@world, old @world) and @ticks == old @ticks
   }
 
@@ -45,7 +45,15 @@ pub fn App.tick(edit self) {
   if @ticks == ticks_per_generation { @next_generation() }
 }
 
-pub fn App.next_generation(edit self) {
+// Skips to the next generation. The parade moves up too, or a paused one would fill with ghosts.
+pub fn App.step(edit self) {
+  claim identical(@world, (old @world).next()) and @ticks == 0
+
+  @next_generation()
+  @parade.admit(@world.population)
+}
+
+fn App.next_generation(edit self) {
   claim identical(@world, (old @world).next()) and @ticks == 0
 
   @world = @world.next()

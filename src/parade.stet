@@ -7,7 +7,7 @@ pub const ticks_per_marcher = 44
 pub const length = 24
 
 pub type Parade {
-  // The last to walk on comes first. One whose species has gone walks on to the end, as a ghost.
+  // The last to walk on comes first. One whose species has died walks on to the end, as a ghost.
   pub readonly marchers: List<Species> = [],
   // How long ago the first one walked on.
   pub readonly ticks: Size = 0,
@@ -25,14 +25,19 @@ pub fn Parade.tick(edit self, population: Population) {
   if @ticks == ticks_per_marcher { @admit(population) }
 }
 
-// Gives the marchers whatever their species have evolved since they walked on.
+// Lets the marchers evolve in mid-stride. One whose species has split becomes its first daughter.
 pub fn Parade.refresh(edit self, population: Population) {
   for edit marcher in @marchers {
-    if population.named(marcher.name) is some(species) { marcher = species }
+    successor = population.living.first_where(species => {
+      species.name == marcher.name or species.lineage.last()?.name == marcher.name
+    })
+
+    if successor is some(species) { marcher = species }
   }
 }
 
-fn Parade.admit(edit self, population: Population) {
+// Moves everyone up, and brings on the species that has waited longest.
+pub fn Parade.admit(edit self, population: Population) {
   next = population.living.max_by(species => (@turns_waited(species.name), species.born_in))
     else panic("the beetles never all die")
   @marchers = [next] + @marchers.first_items(length - 1)

@@ -25,3 +25,11 @@ test "a marcher changes with its species" {
   parade.refresh(population)
   expect parade.marchers.all(marcher => (marcher.looks.legs() is :oar) == (marcher.name == "Ann"))
 }
+
+test "a marcher that splits becomes its daughter, and one that dies walks on" {
+  var population = cousins(), parade = Parade(population)
+  population.split(0, offspring("Fay", :legs, 1), offspring("Gus", :body, 2), 4)
+  population.die_out(0)
+  parade.refresh(population)
+  expect parade.marchers[..4].map(marcher => marcher.name).sorted() == ["Bea", "Cat", "Dot", "Fay"]
+}

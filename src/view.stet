@@ -25,7 +25,7 @@ pub fn show(edit state: App) {
 
 fn handle_keys(edit state: App) {
   if ui.is_pressed(:char(' ')) { state.toggle_pause() }
-  if ui.is_pressed(:char('n')) { state.next_generation() }
+  if ui.is_pressed(:char('n')) { state.step() }
   if ui.is_pressed(:char('r')) { state.toggle_reveal() }
   if ui.is_pressed(:left) { state.move_focus(-1) }
   if ui.is_pressed(:right) { state.move_focus(1) }
@@ -48,7 +48,7 @@ fn title_line(state: App) {
 fn exhibits(state: App, columns: Size, rows: Size) {
   pitch = if rows >= roomy_rows { 2 } else { 1 }
   free = rows - cabinet.height(pitch)
-  parade_rows = min(min(free - min_note_rows, free * 7 / 10), max(columns / 10, 7))
+  parade_rows = min(min(free - min_note_rows, free * 7 / 10), max(columns / 12, 7))
   if parade_rows >= min_parade_rows {
     ui.canvas(height: :fixed(parade_rows), (edit frame) => {
       procession.draw(edit frame, state.parade, state.world)

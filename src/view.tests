@@ -143,7 +143,7 @@ test "any keys work on a screen of any size" (seed: Int, columns: u8, rows: u8, 
   for choice in choices {
     key = keys[choice % keys.size]
     _ = visitor.press(key)
-    if key == "n" { expected.next_generation() }
+    if key == "n" { expected.step() }
   }
 
   expect visitor.state.world.population == expected.world.population
