@@ -29,6 +29,8 @@ pub fn Report.new(proposal: Tree, living: [Species], hidden: [Trait], wanted: [T
     false_families.push(FalseFamily { fork, members, mistake })
   }
 
+  // Those with lookalikes make the best stories, so they come first.
+  false_families.sort_by(family => family.mistake.lookalikes.is_empty())
   focus = false_families.find_where(family => family.members == wanted) else 0
   Report { verdicts, false_families, focus }
 }

@@ -51,7 +51,7 @@ fn exhibits(state: App, columns: Size, rows: Size) {
   parade_rows = min(min(free - min_note_rows, free * 7 / 10), max(columns / 12, 7))
   if parade_rows >= min_parade_rows {
     ui.canvas(height: :fixed(parade_rows), (edit frame) => {
-      procession.draw(edit frame, state.parade, state.world)
+      procession.draw(edit frame, state.parade, state.world, state.findings())
     })
   }
 
@@ -63,9 +63,12 @@ fn exhibits(state: App, columns: Size, rows: Size) {
 }
 
 fn field_notes(state: App) {
-  ui.with_size((columns, rows) => match state.findings() {
-    some(findings) => notes.inquest(findings, state.world.population.living, columns, rows)
-    none => notes.chronicle(state.world.chronicle, rows)
+  ui.with_size((columns, rows) => {
+    if state.findings() is some(findings) {
+      notes.inquest(findings, state.world.population.living, columns, rows)
+    }
+
+    ui.with_size((_, rows_left) => notes.chronicle(state.world.chronicle, rows_left))
   })
 }
 

@@ -148,3 +148,11 @@ test "any keys work on a screen of any size" (seed: Int, columns: u8, rows: u8, 
 
   expect visitor.state.world.population == expected.world.population
 }
+
+test "the first false family has a lookalike, and its members wear it in the parade" {
+  var visitor = fooled_twice()
+  visitor.session.resize((600, 24))
+  chief = visitor.findings().false_families[0].mistake.lookalikes[0]
+  screen = visitor.press("")
+  expect chief.bearers.all(name => screen.contains("{name} ✗ {chief.feature.word()}"))
+}

@@ -4,6 +4,7 @@ import extra/tui { Frame, Run }
 import /src/ancestry { Species }
 import /src/evolution { World }
 import /src/parade { Parade, ticks_per_marcher }
+import /src/report { Report }
 import ./palette
 import ./portrait { Inks }
 
@@ -11,7 +12,7 @@ const strides_per_marcher = 5.0
 const generations_as_new = 2
 const ghost_inks = Inks { shell: palette.faint, limbs: palette.faint }
 
-pub fn draw(edit frame: Frame, shown: Parade, world: World) {
+pub fn draw(edit frame: Frame, shown: Parade, world: World, findings: Report?) {
   portrait_rows = Size.of(frame.rows - 1) else return
   width = portrait.width(portrait_rows)
   spacing = max(width + 1, frame.columns.ceil_div(parade.length - 1))
@@ -28,9 +29,20 @@ pub fn draw(edit frame: Frame, shown: Parade, world: World) {
 
     label = [
       Run { text: marcher.name, style: inks.shell },
-      remark(marcher, is_alive, world.generation),
+      accusation(marcher, findings) else remark(marcher, is_alive, world.generation),
     ]
     frame.put_row(column + (width - tui.row_width(label)) / 2, portrait_rows, label)
+  }
+}
+
+// A member of the false family that has the focus is labeled with its chief lookalike.
+fn accusation(marcher: Species, findings: Report?) -> Run? {
+  found = try findings
+  family = try found.focused()
+  if not family.members.has(marcher.name) { return none }
+  match family.mistake.lookalikes.first_where(alike => alike.bearers.has(marcher.name)) {
+    some(alike) => Run { text: " ✗ {alike.feature.word()}", style: palette.accused }
+    none => Run { text: " ✗", style: palette.accused }
   }
 }
 
