@@ -14,3 +14,18 @@
 5. The tree has every living species exactly once, and always joins the most similar groups first.
 6. A trait is called a lookalike only if it really arose twice.
 7. The parade never ends: the beetles never all die, and a long run doesn't fill the memory.
+
+## Other rules that a user would notice
+- The parade opens at generation 30 of one founder's descendants, and keeps 7 to 10 species.
+- A generation lasts about five seconds, and in each, one species splits, changes a trait or dies.
+- A species that splits becomes an ancestor. Each of its two daughters has a new name and one new
+  trait, and one moves to a new home.
+- Each home favors three forms. The classifier isn't told a beetle's home.
+- Two groups are as alike as their average pair of beetles, with every visible trait counting the
+  same. Ties go by the alphabet, and names are random.
+- Any number of traits can be hidden, even all six. The parade still shows them.
+- Every fork of the tree is a family, including the one of all beetles, which is always correct.
+- While paused, the classifier's tree is shown finished, and follows a hidden trait at once.
+- A beetle that dies while marching walks off as a gray ghost, but leaves the tree at once.
+- On a screen of under 22 rows the parade is left out, and a narrow one cuts off the right side.
+- Nothing is saved. Ctrl-C exits with 130.
