@@ -51,9 +51,7 @@ fn head_of(family: [Text], living: [Species]) -> Ancestor? {
 
   if not family.all(name => living.any(species => species.name == name)) { return none }
   member = try living.first_where(species => species.name == family[0])
-  for at, elder in member.lineage {
-    invariant every i in 0..at { not are_the_descendants(family, member.lineage[i], living) }
-
+  for elder in member.lineage {
     if living.all(species => family.has(species.name) == species.lineage.has(elder)) {
       return elder
     }

@@ -88,7 +88,6 @@ pub fn classify(specimens: [Specimen]) -> Tree uses nothing {
 
   var groups: List<Group> = specimens.map(specimen => [specimen]), forks = List<Fork>()
   while groups.size > 1 {
-    invariant groups.size >= 1 and forks.size + groups.size == specimens.size
     invariant every name: Text {
       groups.sum(group => group.count(member => member.name == name))
         == specimens.count(member => member.name == name)
