@@ -49,9 +49,8 @@ Try pausing on a false family and hiding the trait that fooled the classifier. D
 
 ## What's proved
 These hold for every call that returns. That nothing panics is only tested.
-- Two worlds whose living beetles have the same names and looks get the same tree when the same
-  traits are hidden, whatever their histories. The compiler also stops the classifier's folder from
-  importing the ancestry.
+- The classifier's tree depends only on which traits are hidden, and on an alphabetical list of the
+  living beetles' names and looks. The compiler also stops its folder from importing the ancestry.
 - A family is judged correct if, and only if, its members are exactly the living descendants of one
   ancestor on record. That the record is the real history is only tested.
 - Hiding a trait, revealing the truth or choosing a family leaves the world and its clock as they
@@ -64,7 +63,7 @@ These hold for every call that returns. That nothing panics is only tested.
 - Verdicts and lookalikes agree with a plain model that remembers the whole history.
 - The most similar groups are joined first, by comparison with a plain model, and the classifier
   gets its beetles through the mask.
-- The record of ancestors stays small in a long run.
+- The record of ancestors stays small in a long run, and no two species in it share a name.
 - The drawing and the keys, on screens of many sizes and in the built program.
 
 ## The code
