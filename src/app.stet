@@ -89,6 +89,9 @@ pub fn App.findings(self) -> Report? {
 
 // Returns the classifier's tree. It's cheap to build, so it's never stored and can't go stale.
 pub fn App.proposal(self) -> Tree {
+  // The classifier gets every living beetle, with just the hidden traits masked.
+  claim result == classifier.classify(classifier.mask(@world.population.specimens(), @hidden))
+
   classifier.classify(classifier.mask(@world.population.specimens(), @hidden))
 }
 
@@ -96,6 +99,20 @@ pub fn App.proposal(self) -> Tree {
 pub proof fn ancestry_is_never_seen(a: App, b: App) {
   require a.world.population.specimens() == b.world.population.specimens()
   require a.hidden == b.hidden
+
+  claim if a.proposal() returns one {
+    if b.proposal() returns other { one == other }
+  }
+}
+
+// Two worlds whose beetles differ only in hidden traits get the same tree.
+pub proof fn hidden_traits_have_no_say(a: App, b: App) {
+  require every kind: Trait { a.hidden.has(kind) == b.hidden.has(kind) }
+  require classifier.look_alike(
+    a.world.population.specimens(),
+    b.world.population.specimens(),
+    a.hidden,
+  )
 
   claim if a.proposal() returns one {
     if b.proposal() returns other { one == other }

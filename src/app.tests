@@ -31,3 +31,15 @@ test "with every trait hidden, the classifier has nothing to go on but the alpha
   for kind in Trait.all { app.toggle_hidden(kind) }
   expect app.proposal() == App(seed).proposal()
 }
+
+test "whichever traits are hidden, the tree is that of beetles that don't differ in them" {
+  var app = App(each(1, 4)), specimens = app.world.population.specimens()
+  for at, kind in Trait.all {
+    if each(false, true) {
+      app.toggle_hidden(kind)
+      for edit specimen in specimens { specimen.looks.forms[at] = 3 }
+    }
+  }
+
+  expect app.proposal() == classifier.classify(specimens)
+}

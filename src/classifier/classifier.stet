@@ -21,6 +21,14 @@ pub fn mask(specimens: [Specimen], hidden: [Trait]) -> List<Specimen> {
   })
 }
 
+pub spec fn look_alike(these: [Specimen], those: [Specimen], hidden: [Trait]) -> Bool {
+  these.size == those.size and every i in 0..these.size {
+    these[i].name == those[i].name and every kind: Trait {
+      hidden.has(kind) or these[i].looks.form(kind) == those[i].looks.form(kind)
+    }
+  }
+}
+
 fn mask_one(beetle: Looks, hidden: [Trait]) -> Looks {
   var masked = beetle
   for kind in Trait.all {
