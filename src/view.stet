@@ -15,6 +15,20 @@ const min_parade_rows = 5
 const trait_keys: [Char; looks.trait_count] = ['1', '2', '3', '4', '5', '6']
 
 pub fn show(edit state: App) {
+  // Evolution gets one tick for each beat of the timer. Nothing but that and the n key moves it.
+  claim before App.tick(_) { ui.every("tick", tick_time) returned true }
+  claim after ui.every(_, _) returned true { App.tick called }
+  claim App.tick.calls.size <= 1 and App.step.calls.size <= 1
+  claim (old state.is_paused) or ui.every("tick", tick_time) called
+  claim before App.step(_) { last ui.is_pressed(key) returned true and key is :char('n') }
+  claim App.tick called
+    or App.step called
+    or (identical(state.world, old state.world) and state.ticks == old state.ticks)
+
+  // Only the space bar stops or starts it.
+  claim before App.toggle_pause(_) { last ui.is_pressed(key) returned true and key is :char(' ') }
+  claim App.toggle_pause called or state.is_paused == old state.is_paused
+
   if not state.is_paused and ui.every("tick", tick_time) { state.tick() }
   handle_keys(edit state)
 

@@ -60,6 +60,21 @@ test "a digit covers its trait's column, and uncovers it again" {
   expect visitor.press("123456").contains("blindfolded")
 }
 
+test "hiding, revealing and choosing neither hurry evolution nor hold it up" {
+  key = each("1", "2", "3", "4", "5", "6", "r", left_arrow, right_arrow)
+  var visitor = Visitor(4, (80, 17)), left_alone = App(4)
+  _ = visitor.press("r")
+  for _ in 0..=app.ticks_per_generation {
+    _ = visitor.press(key)
+    _ = visitor.wait(1)
+    left_alone.tick()
+    expect visitor.state.ticks == left_alone.ticks
+    expect visitor.state.world.population == left_alone.world.population
+  }
+
+  expect visitor.state.world.generation == 31
+}
+
 fn engraving(screen: Str) -> List<Char> { screen.char_list().filter(glyph => glyph is '⠁'..='⣿') }
 
 test "the beetles march, and give way to the tree on a short screen" {
