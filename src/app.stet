@@ -83,6 +83,18 @@ pub fn App.move_focus(edit self, places: Int) {
 
 // Returns the verdicts on the classifier's tree, if the truth is revealed.
 pub fn App.findings(self) -> Report? {
+  claim (result is not none) == @is_revealed
+  claim if result is some(found) {
+    found.is_fair(@proposal(), @world.population.living, @hidden)
+  }
+
+  // A trait that the classifier couldn't see is never blamed for fooling it.
+  claim if result is some(found) {
+    every family in found.false_families {
+      every alike in family.mistake.lookalikes { not @hidden.has(alike.feature.kind) }
+    }
+  }
+
   if not @is_revealed { return none }
   Report(@proposal(), @world.population.living, @hidden, @chosen_family)
 }

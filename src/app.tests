@@ -43,3 +43,23 @@ test "whichever traits are hidden, the tree is that of beetles that don't differ
 
   expect app.proposal() == classifier.classify(specimens)
 }
+
+test "a trait is no longer blamed once it's hidden" {
+  var app = App(4), blamed_in_sight = 0
+  kind = each(Trait.all)
+  app.toggle_reveal()
+  for _ in 0..60 {
+    blamed_in_sight += app.families_blaming(kind)
+    app.toggle_hidden(kind)
+    expect app.families_blaming(kind) == 0
+    app.toggle_hidden(kind)
+    app.step()
+  }
+
+  expect blamed_in_sight > 0
+}
+
+fn App.families_blaming(self, kind: Trait) -> Int {
+  found = @findings() else panic("the truth is revealed")
+  found.false_families.count(family => family.members.any(name => family.blames(name, kind)))
+}

@@ -16,14 +16,38 @@ pub fn FalseFamily.blames(self, name: Str, kind: Trait) -> Bool {
 // There's a verdict for each fork. `focus` is a position in `false_families`, if there are any.
 pub data Report { verdicts: List<Verdict>, false_families: List<FalseFamily>, focus: Size }
 
+// Each fork has the verdict that it deserves, and each false family has its own fork's mistake.
+pub spec fn Report.is_fair(self, proposal: Tree, living: [Species], hidden: [Trait]) -> Bool {
+  @verdicts.size == proposal.forks.size
+    and (every at, fork in proposal.forks {
+      verdict.is_just(@verdicts[at], fork, living)
+        and verdict.blames_fairly(@verdicts[at], fork, living, hidden)
+    })
+    and (every at, judged in @verdicts {
+      @false_families.count(family => family.fork == at) == Int(judged is :mistaken(_))
+    })
+    and every family in @false_families { family.is_from(proposal, @verdicts) }
+}
+
+spec fn FalseFamily.is_from(self, proposal: Tree, verdicts: [Verdict]) -> Bool {
+  proposal.forks.get(@fork) is some(fork)
+    and is_permutation(@members, fork.upper + fork.lower)
+    and verdicts.get(@fork) is some(:mistaken(mistake))
+    and mistake == @mistake
+}
+
 // The focus goes to the false family whose members are `wanted`, or else to the first.
 pub fn Report.new(proposal: Tree, living: [Species], hidden: [Trait], wanted: [Text]) -> Report {
-  claim result.verdicts.size == proposal.forks.size
-  claim every at, fork in proposal.forks { verdict.is_just(result.verdicts[at], fork, living) }
+  claim result.is_fair(proposal, living, hidden)
 
   verdicts = proposal.forks.map(fork => verdict.judge(fork, living, hidden))
   var false_families = List<FalseFamily>()
   for fork, judged in verdicts {
+    invariant every family in false_families { family.is_from(proposal, verdicts) }
+    invariant every at, other in verdicts {
+      false_families.count(family => family.fork == at) == Int(at < fork and other is :mistaken(_))
+    }
+
     :mistaken(mistake) = judged else continue
     members = proposal.forks[fork].members().sorted()
     false_families.push(FalseFamily { fork, members, mistake })
