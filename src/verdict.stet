@@ -4,7 +4,12 @@ import ./ancestry { Ancestor, Species }
 import ./classifier/tree { Fork }
 
 // A feature that both sides of a fork have, though they didn't inherit it from one ancestor.
-pub data Lookalike { feature: Feature, bearers: List<Text> }
+pub data Lookalike {
+  feature: Feature,
+  bearers: List<Text>,
+  // The generations in which the bearers' lines came by it, with the earliest first.
+  arose_in: List<Int>,
+}
 
 pub data Mistake {
   // The members' nearest common ancestor, and its living descendants that aren't in the family.
@@ -48,9 +53,20 @@ spec fn is_mimic(species: Species, feature: Feature, fork: Fork, living: [Specie
   }
 }
 
+// There are at least two dates, and they're just those on which a bearer's line came by the
+// feature.
+spec fn is_well_dated(alike: Lookalike, fork: Fork, living: [Species]) -> Bool {
+  dates = alike.arose_in
+  dates.size >= 2 and (every i in 1..dates.size { dates[i - 1] < dates[i] }) and every date: Int {
+    dates.has(date) == any species in living {
+      species.origin(alike.feature.kind) == date and is_mimic(species, alike.feature, fork, living)
+    }
+  }
+}
+
 // The feature arose on both sides of the fork, and its bearers are just the species that show this.
 spec fn is_lookalike(alike: Lookalike, fork: Fork, living: [Species]) -> Bool {
-  alike.bearers.size > 0 and every name: Text {
+  alike.bearers.size > 0 and is_well_dated(alike, fork, living) and every name: Text {
     alike.bearers.has(name) == any species in living {
       species.name == name and is_mimic(species, alike.feature, fork, living)
     }
@@ -121,10 +137,11 @@ fn head_of(family: [Text], living: [Species]) -> Ancestor? {
 fn explain(fork: Fork, living: [Species], hidden: [Trait]) -> Mistake {
   claim are_the_lookalikes(result.lookalikes, fork, living, hidden)
 
-  members = named(fork.members(), living)
+  family = fork.members()
+  members = living.filter(species => family.has(species.name))
   nearest = members[0].lineage.last_where(elder => members.all(member => member.lineage.has(elder)))
     else panic("all living species descend from one founder")
-  left_out = living.filter(species => species.lineage.has(nearest) and not members.has(species))
+  left_out = living.filter(species => species.lineage.has(nearest) and not family.has(species.name))
   Mistake {
     nearest,
     left_out: left_out.map(species => species.name),
@@ -132,16 +149,10 @@ fn explain(fork: Fork, living: [Species], hidden: [Trait]) -> Mistake {
   }
 }
 
-fn named(names: [Text], living: [Species]) -> List<Species> {
-  living.filter(species => names.has(species.name))
-}
-
 // Returns the lookalikes that the classifier could see, with the most widespread first.
 fn lookalikes(fork: Fork, living: [Species], hidden: [Trait]) -> List<Lookalike> {
   claim are_the_lookalikes(result, fork, living, hidden)
 
-  upper = named(fork.upper, living)
-  lower = named(fork.lower, living)
   var found = List<Lookalike>()
   for at, kind in Trait.all {
     invariant every alike in found {
@@ -165,28 +176,71 @@ fn lookalikes(fork: Fork, living: [Species], hidden: [Trait]) -> List<Lookalike>
           or accounts_for(found, done, fork, living)
       }
 
-      feature = Feature { kind, form }
-      bearers = mimics(upper, lower, feature) + mimics(lower, upper, feature)
-      if not bearers.is_empty() { found.push(Lookalike { feature, bearers }) }
+      if lookalike_in(Feature { kind, form }, fork, living) is some(alike) { found.push(alike) }
     }
   }
 
   found.sorted_by(lookalike => -lookalike.bearers.size)
 }
 
-// Returns the names of those in `side` that have this feature from another origin than a species
-// in `others` has it from.
-fn mimics(side: [Species], others: [Species], feature: Feature) -> List<Text> {
-  claim every name: Text {
-    result.has(name) == any species in side {
-      species.name == name and any other in others { converge_on(feature, species, other) }
-    }
+fn lookalike_in(feature: Feature, fork: Fork, living: [Species]) -> Lookalike? {
+  claim if result is some(alike) {
+    alike.feature == feature and is_lookalike(alike, fork, living)
   }
 
+  claim if result is none {
+    every species in living { not is_mimic(species, feature, fork, living) }
+  }
+
+  bearers = bearers_of(feature, fork, living)
+  first = try bearers.first()
+  arose_in = origins(bearers, feature.kind)
+
+  // The species that the first bearer mimics is a bearer too, which gives a second date.
+  prove any other in living {
+    is_mimic(other, feature, fork, living) and converge_on(feature, first, other)
+  }
+
+  prove arose_in.has(first.origin(feature.kind))
+  prove any date in arose_in { date != first.origin(feature.kind) }
+  prove arose_in.size >= 2
+
+  Lookalike { feature, bearers: bearers.map(species => species.name), arose_in }
+}
+
+fn bearers_of(feature: Feature, fork: Fork, living: [Species]) -> List<Species> {
+  claim every species in result {
+    living.has(species) and is_mimic(species, feature, fork, living)
+  }
+
+  claim every species in living {
+    result.has(species) == is_mimic(species, feature, fork, living)
+  }
+
+  mimics(fork.upper, fork.lower, feature, living) + mimics(fork.lower, fork.upper, feature, living)
+}
+
+fn origins(bearers: [Species], kind: Trait) -> List<Int> {
+  claim every date: Int {
+    result.has(date) == any species in bearers { species.origin(kind) == date }
+  }
+
+  claim every i in 1..result.size { result[i - 1] < result[i] }
+
+  var dates = bearers.map(species => species.origin(kind)).sorted()
+  dates.dedup()
+  dates
+}
+
+// Returns those in `side` that have this feature from another origin than a species in `others`
+// has it from.
+fn mimics(side: [Text], others: [Text], feature: Feature, living: [Species]) -> List<Species> {
   kind = feature.kind
-  models = others.filter(other => other.looks.form(kind) == feature.form)
-  side
-    .filter(species => species.looks.form(kind) == feature.form)
-    .filter(species => models.any(model => model.origin(kind) != species.origin(kind)))
-    .map(species => species.name)
+  living.filter(species => {
+    species.looks.form(kind) == feature.form and side.has(species.name) and living.any(model => {
+      model.looks.form(kind) == feature.form
+        and model.origin(kind) != species.origin(kind)
+        and others.has(model.name)
+    })
+  })
 }

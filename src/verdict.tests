@@ -34,8 +34,17 @@ test "a form that arose twice is blamed, unless it was hidden" {
   population.change(3, oars, 5)
   fork = Fork { upper: ["Ann"], lower: ["Bea"] }
   expect explain(fork, population.living, []).lookalikes
-    == [Lookalike { feature: oars, bearers: ["Ann", "Bea"] }]
+    == [Lookalike { feature: oars, bearers: ["Ann", "Bea"], arose_in: [4, 5] }]
   expect explain(fork, population.living, [:legs]).lookalikes.is_empty()
+}
+
+test "a form that's lost and regained has arisen again" {
+  stubs = Feature { kind: :legs, form: 0 }
+  var population = cousins()
+  population.change(0, Feature { kind: :legs, form: 3 }, 4)
+  population.change(0, stubs, 5)
+  expect explain(Fork { upper: ["Ann"], lower: ["Dot", "Bea"] }, population.living, []).lookalikes
+    == [Lookalike { feature: stubs, bearers: ["Ann", "Dot", "Bea"], arose_in: [0, 5] }]
 }
 
 // A plain model that reads only the chronicle, and never forgets. A line's `path` spells out every

@@ -78,9 +78,7 @@ fn exhibits(state: App, columns: Size, rows: Size) {
 
 fn field_notes(state: App) {
   ui.with_size((columns, rows) => {
-    if state.findings() is some(findings) {
-      notes.inquest(findings, state.world.population.living, columns, rows)
-    }
+    if state.findings() is some(findings) { notes.inquest(findings, columns, rows) }
 
     ui.with_size((_, rows_left) => notes.chronicle(state.world.chronicle, rows_left))
   })

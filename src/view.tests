@@ -1,3 +1,4 @@
+import ./evolution { World }
 import ./report { Report }
 
 // Someone sitting at the toy, with no real terminal.
@@ -170,4 +171,43 @@ test "the first false family has a lookalike, and its members wear it in the par
   chief = visitor.findings().false_families[0].mistake.lookalikes[0]
   screen = visitor.press("")
   expect chief.bearers.all(name => screen.contains("{name} ✗ {chief.feature.word()}"))
+}
+
+// Returns each feature with each generation in which it appeared, going by the chronicle alone.
+fn appearances(seed: Int, generations: Int) -> List<(looks.Feature, Int)> {
+  var world = World.founded(seed)
+  var found = Trait.all.map(kind => (world.population.living[0].looks.feature(kind), 0))
+  for generation in 1..=generations {
+    world = world.next()
+    match world.chronicle[world.chronicle.size - 1].event {
+      :split(_, stayer, wanderer) =>
+        found.extend([(stayer.novelty, generation), (wanderer.novelty, generation)])
+      :changed(_, novelty, _) => found.push((novelty, generation))
+      :died(_, _) => {}
+    }
+  }
+
+  found
+}
+
+test "a lookalike is shown with the generations in which it really arose" {
+  seed = each(4, 5)
+  history = appearances(seed, 60)
+  var visitor = Visitor(seed, (100, 21)), shown = 0
+  _ = visitor.press(" r")
+  for _ in 30..60 {
+    screen = visitor.press("n")
+    findings = visitor.findings()
+    family = findings.focused() else continue
+    for alike in family.mistake.lookalikes {
+      start = "Lookalike: {alike.feature.phrase()} arose separately in generations "
+      line = screen.lines().first_where(row => row.contains(start)) else panic("it has a line")
+      dates = line.words().filter_map(word => word.trim_suffix(",").to_int())
+      expect dates == alike.arose_in and Set.of(dates).size >= 2
+      expect dates.all(date => history.has((alike.feature, date)))
+      shown += 1
+    }
+  }
+
+  expect shown > 10
 }

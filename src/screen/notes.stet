@@ -1,7 +1,6 @@
 // The field notes below the cabinet.
 import extra/term_ui as ui
 import extra/tui { Run }
-import /src/ancestry { Species }
 import /src/evolution { Entry, Event }
 import /src/habitat
 import /src/report { Report }
@@ -28,7 +27,7 @@ pub fn chronicle(entries: [Entry], rows: Size) {
 }
 
 // Explains the false family that has the focus. It takes three rows, and says more if there's room.
-pub fn inquest(findings: Report, living: [Species], columns: Size, rows: Size) {
+pub fn inquest(findings: Report, columns: Size, rows: Size) {
   family = findings.focused() else return ui.label(
     "✓ Every family is true. The classifier hasn't been fooled, for now.",
     style: palette.correct,
@@ -51,14 +50,12 @@ pub fn inquest(findings: Report, living: [Species], columns: Size, rows: Size) {
     phrases = mistake.lookalikes.map(alike => alike.feature.phrase())
     ui.label(with_list("  Lookalikes that arose separately: ", phrases, columns))
   } else {
-    for alike in mistake.lookalikes { lookalike_line(alike, living) }
+    for alike in mistake.lookalikes { lookalike_line(alike) }
   }
 }
 
-fn lookalike_line(alike: Lookalike, living: [Species]) {
-  bearers = living.filter(species => alike.bearers.has(species.name))
-  origins = Set.of(bearers.map(species => species.origin(alike.feature.kind))).keys().sorted()
-  dates = prose_list(origins.map(generation => "{generation}"))
+fn lookalike_line(alike: Lookalike) {
+  dates = prose_list(alike.arose_in.map(generation => "{generation}"))
   runs: List<Run> = [
     Run { text: "  Lookalike: " },
     Run { text: alike.feature.phrase(), style: palette.accused_lookalike },
