@@ -27,6 +27,18 @@ pub fn Species.specimen(self) -> Specimen {
   Specimen { name: @name, looks: @looks }
 }
 
+// It differs from `earlier` in this novelty alone. A form is dated to this generation if it's
+// really new, and otherwise keeps its date.
+spec fn Species.grew_from(self, earlier: Species, novelty: Feature, generation: Int) -> Bool {
+  @looks.form(novelty.kind) == novelty.form and every kind: Trait {
+    is_new = @looks.form(kind) != earlier.looks.form(kind)
+    is_new == (kind == novelty.kind)
+      and @origin(kind) == if is_new { generation } else { earlier.origin(kind) }
+  }
+}
+
+spec fn Species.lacks(self, feature: Feature) -> Bool { @looks.form(feature.kind) != feature.form }
+
 fn Species.grow(edit self, novelty: Feature, generation: Int) {
   @looks.forms[Int(novelty.kind)] = novelty.form
   @origins[Int(novelty.kind)] = generation
@@ -36,6 +48,7 @@ fn Species.grow(edit self, novelty: Feature, generation: Int) {
 pub data Offspring { name: Text, home: Habitat, novelty: Feature }
 
 fn Species.daughter(self, offspring: Offspring, generation: Int) -> Species {
+  claim if @lacks(offspring.novelty) { result.grew_from(self, offspring.novelty, generation) }
   claim result.name == offspring.name
   claim result.lineage == @lineage + [Ancestor { name: @name, split_in: generation }]
   claim result.looks.form(offspring.novelty.kind) == offspring.novelty.form
@@ -52,6 +65,8 @@ fn Species.daughter(self, offspring: Offspring, generation: Int) -> Species {
 pub type Population { pub readonly living: List<Species> }
   // The beetles never all die.
   claim @living.size >= 1
+  // Trees and verdicts know a species by its name alone.
+  claim @living.all_distinct(species => species.name)
 
 pub fn Population.new(take founder: Species) -> Population { Population { living: [founder] } }
 
@@ -73,6 +88,50 @@ pub fn Population.remembers(self, name: Str) -> Bool {
   @living.any(species => species.name == name or species.lineage.any(elder => elder.name == name))
 }
 
+// These three say all that one event does to the living, and to the dates of their forms.
+pub spec fn Population.follows_split(
+  self,
+  earlier: Population,
+  index: Int,
+  first: Offspring,
+  second: Offspring,
+  generation: Int,
+) -> Bool {
+  parent = earlier.living.get(index) else return false
+  others = earlier.living.without(index)
+  @living.size == others.size + 2
+    and @living[..others.size] == others
+    and every at, offspring in [first, second] {
+      child = @living[others.size + at]
+      child.name == offspring.name and child.grew_from(parent, offspring.novelty, generation)
+    }
+}
+
+pub spec fn Population.follows_change(
+  self,
+  earlier: Population,
+  index: Int,
+  novelty: Feature,
+  generation: Int,
+) -> Bool {
+  @living.size == earlier.living.size and every at, was in earlier.living {
+    now = @living[at]
+    if at == index {
+      now.name == was.name and now.grew_from(was, novelty, generation)
+    } else {
+      now == was
+    }
+  }
+}
+
+pub spec fn Population.follows_death(self, earlier: Population, index: Int) -> Bool {
+  if not 0 <= index < earlier.living.size { return false }
+  survivors = earlier.living.without(index)
+  @living.size == survivors.size and every at, was in survivors {
+    @living[at] == Species { ..was, lineage: @living[at].lineage }
+  }
+}
+
 // Replaces a species with its two daughters.
 pub fn Population.split(
   edit self,
@@ -82,8 +141,16 @@ pub fn Population.split(
   generation: Int,
 ) {
   require index < @living.size
+  proved require first.name != second.name
+  proved require every species in @living {
+    species.name != first.name and species.name != second.name
+  }
+
+  proved require @living[index].lacks(first.novelty) and @living[index].lacks(second.novelty)
+  proved require first.novelty.kind != second.novelty.kind
 
   claim @living.size == old @living.size + 1
+  claim @follows_split(old self, index, first, second, generation)
 
   parent = @living.remove(index)
   @living.push(parent.daughter(first, generation))
@@ -92,8 +159,10 @@ pub fn Population.split(
 
 pub fn Population.change(edit self, index: Size, novelty: Feature, generation: Int) {
   require index < @living.size
+  proved require @living[index].lacks(novelty)
 
   claim @living.size == old @living.size
+  claim @follows_change(old self, index, novelty, generation)
 
   @living[index].grow(novelty, generation)
 }
@@ -105,6 +174,7 @@ pub fn Population.die_out(edit self, index: Size) {
   require index < @living.size and @living.size > 1
 
   claim @living.size == old @living.size - 1
+  claim @follows_death(old self, index)
 
   dead = @living.remove(index)
   nearest = dead.lineage.last() else panic("a species with living relatives has an ancestor")

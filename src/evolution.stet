@@ -25,6 +25,19 @@ pub type Event =
   | changed(name: Text, novelty: Feature, home: Habitat)
   | died(name: Text, home: Habitat)
 
+// This event, and nothing else, turned the earlier population into the later.
+spec fn Event.explains(self, earlier: Population, later: Population, generation: Int) -> Bool {
+  any index, subject in earlier.living {
+    match self {
+      :split(parent, stayer, wanderer) =>
+        subject.name == parent and later.follows_split(earlier, index, stayer, wanderer, generation)
+      :changed(name, novelty, _) =>
+        subject.name == name and later.follows_change(earlier, index, novelty, generation)
+      :died(name, _) => subject.name == name and later.follows_death(earlier, index)
+    }
+  }
+}
+
 pub data Entry { generation: Int, event: Event }
 
 pub type World {
@@ -57,6 +70,11 @@ pub fn World.next(self) -> World uses nothing {
   claim result.generation == @generation + 1
   claim result.population.living.size >= min(@population.living.size + 1, min_species)
 
+  // The record changes by just the event that the chronicle tells of, under its true date.
+  claim result.chronicle.last() is some(entry)
+    and entry.generation == result.generation
+    and entry.event.explains(@population, result.population, result.generation)
+
   generation = @generation + 1
   var population = copy @population, rng = @rng
   count = population.living.size
@@ -73,6 +91,8 @@ pub fn World.next(self) -> World uses nothing {
 }
 
 fn split_one(edit population: Population, edit rng: Rng, generation: Int) -> Event {
+  claim result.explains(old population, population, generation)
+
   index =
     lowest_of_draws(edit rng, population.living.map(species => species.born_in), rivals_for_fate)
   parent = population.living[index]
@@ -97,6 +117,8 @@ fn split_one(edit population: Population, edit rng: Rng, generation: Int) -> Eve
 }
 
 fn change_one(edit population: Population, edit rng: Rng, generation: Int) -> Event {
+  claim result.explains(old population, population, generation)
+
   last_changes = population.living.map(species => species.origins.max() else panic("it has traits"))
   index = lowest_of_draws(edit rng, last_changes, rivals_for_fate)
   chosen = population.living[index]
@@ -106,6 +128,8 @@ fn change_one(edit population: Population, edit rng: Rng, generation: Int) -> Ev
 }
 
 fn end_one(edit population: Population, edit rng: Rng) -> Event {
+  claim every generation: Int { result.explains(old population, population, generation) }
+
   index =
     lowest_of_draws(edit rng, population.living.map(species => species.born_in), rivals_for_fate)
   doomed = population.living[index]
@@ -115,6 +139,8 @@ fn end_one(edit population: Population, edit rng: Rng) -> Event {
 
 // Returns every feature that a beetle with these looks doesn't have.
 fn novelties(beetle: Looks) -> List<Feature> {
+  claim every feature in result { beetle.form(feature.kind) != feature.form }
+
   Trait.all
     .flat_map(kind => List.filled_by(form_count, form => Feature { kind, form }))
     .filter(feature => beetle.form(feature.kind) != feature.form)
@@ -128,6 +154,8 @@ fn choose_novelty(
   options: [Feature],
   home: Habitat,
 ) -> Feature {
+  claim options.has(result)
+
   useful = options.filter(feature => habitat.favored_in(home).has(feature))
   if not useful.is_empty() and rng.chance(chance_of_adapting) { return pick(edit rng, useful) }
 

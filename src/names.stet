@@ -13,6 +13,8 @@ const all_names: List<Text> =
   stems.words().list().flat_map(stem => endings.words().map(ending => "{stem}{ending}"))
 
 pub fn invent(edit rng: Rng, is_taken: fn(Str) -> Bool) -> Text {
+  claim not is_taken(result)
+
   free = all_names.filter(name => not is_taken(name))
   rng.choice(free) else panic("there are far more names than species and their ancestors")
 }
