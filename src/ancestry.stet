@@ -2,6 +2,7 @@
 // evolution.stet chooses what does.
 import ./anatomy/looks { Feature, Looks, Specimen, Trait, trait_count }
 import ./habitat { Habitat }
+import ./lineages { Lineage }
 
 // A species that has split in two. A name can be used again, so it takes both fields to tell
 // ancestors apart.
@@ -62,13 +63,26 @@ fn Species.daughter(self, offspring: Offspring, generation: Int) -> Species {
   child
 }
 
-pub type Population { pub readonly living: List<Species> }
+pub type Population {
+  pub readonly living: List<Species>,
+  // Every ancestor that each living species ever had. Only proofs can afford to remember them all.
+  pub readonly history: ProofOnly<List<Lineage>>,
+}
+  claim lineages.is_true_to(record_of(@living), @history)
   // The beetles never all die.
   claim @living.size >= 1
   // Trees and verdicts know a species by its name alone.
   claim @living.all_distinct(species => species.name)
 
-pub fn Population.new(take founder: Species) -> Population { Population { living: [founder] } }
+spec fn record_of(living: [Species]) -> [Lineage] { living.map(species => species.lineage) }
+
+pub fn Population.new(take founder: Species) -> Population {
+  proved require founder.lineage.is_empty()
+
+  claim result.history == [[]]
+
+  Population { living: [founder], history: proof_only([[]]) }
+}
 
 pub fn Population.named(self, name: Str) -> read Species? {
   @living.first_where(species => species.name == name)
@@ -99,7 +113,9 @@ pub spec fn Population.follows_split(
 ) -> Bool {
   parent = earlier.living.get(index) else return false
   others = earlier.living.without(index)
-  @living.size == others.size + 2
+  elder = Ancestor { name: parent.name, split_in: generation }
+  @history == lineages.after_split(earlier.history, index, elder)
+    and @living.size == others.size + 2
     and @living[..others.size] == others
     and every at, offspring in [first, second] {
       child = @living[others.size + at]
@@ -114,22 +130,26 @@ pub spec fn Population.follows_change(
   novelty: Feature,
   generation: Int,
 ) -> Bool {
-  @living.size == earlier.living.size and every at, was in earlier.living {
-    now = @living[at]
-    if at == index {
-      now.name == was.name and now.grew_from(was, novelty, generation)
-    } else {
-      now == was
+  @history == earlier.history
+    and @living.size == earlier.living.size
+    and every at, was in earlier.living {
+      now = @living[at]
+      if at == index {
+        now.name == was.name and now.grew_from(was, novelty, generation)
+      } else {
+        now == was
+      }
     }
-  }
 }
 
 pub spec fn Population.follows_death(self, earlier: Population, index: Int) -> Bool {
   if not 0 <= index < earlier.living.size { return false }
   survivors = earlier.living.without(index)
-  @living.size == survivors.size and every at, was in survivors {
-    @living[at] == Species { ..was, lineage: @living[at].lineage }
-  }
+  @history == earlier.history.without(index)
+    and @living.size == survivors.size
+    and every at, was in survivors {
+      @living[at] == Species { ..was, lineage: @living[at].lineage }
+    }
 }
 
 // Replaces a species with its two daughters.
@@ -141,6 +161,7 @@ pub fn Population.split(
   generation: Int,
 ) {
   require index < @living.size
+  proved require lineages.predate(@history, generation)
   proved require first.name != second.name
   proved require every species in @living {
     species.name != first.name and species.name != second.name
@@ -152,9 +173,15 @@ pub fn Population.split(
   claim @living.size == old @living.size + 1
   claim @follows_split(old self, index, first, second, generation)
 
+  spec elder = Ancestor { name: @living[index].name, split_in: generation }
+  spec record = record_of(@living)
+  proof lineages.a_split_keeps_it_true(record, @history, index, elder)
+  @history = proof_only(lineages.after_split(@history, index, elder))
+
   parent = @living.remove(index)
   @living.push(parent.daughter(first, generation))
   @living.push(parent.daughter(second, generation))
+  prove record_of(@living) == lineages.after_split(record, index, elder)
 }
 
 pub fn Population.change(edit self, index: Size, novelty: Feature, generation: Int) {
@@ -165,6 +192,7 @@ pub fn Population.change(edit self, index: Size, novelty: Feature, generation: I
   claim @follows_change(old self, index, novelty, generation)
 
   @living[index].grow(novelty, generation)
+  prove record_of(@living) == record_of(old @living)
 }
 
 // The dead species' nearest ancestor is forgotten with it, so that lineages don't grow for ever.
@@ -178,5 +206,19 @@ pub fn Population.die_out(edit self, index: Size) {
 
   dead = @living.remove(index)
   nearest = dead.lineage.last() else panic("a species with living relatives has an ancestor")
-  for edit species in @living { species.lineage.retain(elder => elder != nearest) }
+  forget(edit @living, nearest)
+
+  spec record = record_of(old @living)
+  prove record_of(@living) == lineages.after_death(record, index, nearest)
+  proof lineages.a_death_keeps_it_true(record, @history, index, nearest)
+  @history = proof_only(@history.without(index))
+}
+
+fn forget(edit living: List<Species>, forgotten: Ancestor) {
+  claim living.size == old living.size
+  claim every at, was in old living {
+    living[at] == Species { ..was, lineage: was.lineage.filter(elder => elder != forgotten) }
+  }
+
+  for edit species in living { species.lineage.retain(elder => elder != forgotten) }
 }

@@ -18,7 +18,7 @@ test "hiding traits never changes how the beetles evolve" (seed: Int, steps: [(T
       left_alone.tick()
     }
 
-    expect meddled.world.population == left_alone.world.population
+    expect meddled.world.population.living == left_alone.world.population.living
   }
 }
 

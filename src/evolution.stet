@@ -5,6 +5,7 @@ import random { Rng }
 import ./anatomy/looks { Feature, Looks, Trait, form_count, trait_count }
 import ./ancestry { Offspring, Population, Species }
 import ./habitat { Habitat }
+import ./lineages
 import ./names
 
 pub const min_species = 7
@@ -49,6 +50,7 @@ pub type World {
 }
   claim @population.living.size <= max_species
   claim @chronicle.size <= chronicle_size
+  claim lineages.predate(@population.history, @generation + 1)
 
 // Returns a world of one species, from which all the others will descend.
 pub fn World.founded(seed: Int) -> World {
@@ -91,6 +93,8 @@ pub fn World.next(self) -> World uses nothing {
 }
 
 fn split_one(edit population: Population, edit rng: Rng, generation: Int) -> Event {
+  proved require lineages.predate(population.history, generation)
+
   claim result.explains(old population, population, generation)
 
   index =

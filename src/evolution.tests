@@ -1,6 +1,6 @@
 test "a seed always gives the same world, and another seed another" {
-  expect World(1).population == World(1).population
-  expect World(1).population != World(2).population
+  expect World(1).population.living == World(1).population.living
+  expect World(1).population.living != World(2).population.living
 }
 
 test "a long run stays lively, and its record stays small" {

@@ -70,7 +70,7 @@ test "hiding, revealing and choosing neither hurry evolution nor hold it up" {
     _ = visitor.wait(1)
     left_alone.tick()
     expect visitor.state.ticks == left_alone.ticks
-    expect visitor.state.world.population == left_alone.world.population
+    expect visitor.state.world.population.living == left_alone.world.population.living
   }
 
   expect visitor.state.world.generation == 31
@@ -162,7 +162,7 @@ test "any keys work on a screen of any size" (seed: Int, columns: u8, rows: u8, 
     if key == "n" { expected.step() }
   }
 
-  expect visitor.state.world.population == expected.world.population
+  expect visitor.state.world.population.living == expected.world.population.living
 }
 
 test "the first false family has a lookalike, and its members wear it in the parade" {
