@@ -74,7 +74,7 @@ pub type Population {
   // Trees and verdicts know a species by its name alone.
   claim @living.all_distinct(species => species.name)
 
-spec fn record_of(living: [Species]) -> [Lineage] { living.map(species => species.lineage) }
+pub spec fn record_of(living: [Species]) -> [Lineage] { living.map(species => species.lineage) }
 
 pub fn Population.new(take founder: Species) -> Population {
   proved require founder.lineage.is_empty()
@@ -92,6 +92,12 @@ pub fn Population.named(self, name: Str) -> read Species? {
 // sisters away, so these are sorted by name.
 pub fn Population.specimens(self) -> List<Specimen> {
   claim is_permutation(result, @living.map(species => species.specimen()))
+  claim every name: Text {
+    result.count(specimen => specimen.name == name)
+      == @living.count(species => species.name == name)
+  }
+
+  claim result.all_distinct(specimen => specimen.name)
   claim every i in 1..result.size { result[i - 1].name <= result[i].name }
 
   @living.map(species => species.specimen()).sorted_by(specimen => specimen.name[..])
@@ -100,6 +106,13 @@ pub fn Population.specimens(self) -> List<Specimen> {
 // Returns whether a living species or one of its ancestors has this name.
 pub fn Population.remembers(self, name: Str) -> Bool {
   @living.any(species => species.name == name or species.lineage.any(elder => elder.name == name))
+}
+
+// These names are exactly the living descendants of this ancestor, even if it has been forgotten.
+pub spec fn Population.is_family_of(self, elder: Ancestor, family: [Text]) -> Bool {
+  (every name in family {
+    any species in @living { species.name == name }
+  }) and every at, species in @living { family.has(species.name) == @history[at].has(elder) }
 }
 
 // These three say all that one event does to the living, and to the dates of their forms.

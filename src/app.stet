@@ -5,6 +5,7 @@ import ./classifier/tree { Tree }
 import ./evolution { World }
 import ./parade { Parade }
 import ./report { Report }
+import ./verdict
 
 pub const ticks_per_generation = 64
 const ticks_per_join = 4
@@ -88,6 +89,14 @@ pub fn App.findings(self) -> Report? {
     found.is_fair(@proposal(), @world.population.living, @hidden)
   }
 
+  // A family is marked correct if, and only if, its members are exactly the living descendants of
+  // one ancestor, out of all that ever lived.
+  claim if result is some(found) {
+    every at, fork in @proposal().forks {
+      verdict.is_true_to_history(found.verdicts[at], fork, @world.population)
+    }
+  }
+
   // A trait that the classifier couldn't see is never blamed for fooling it.
   claim if result is some(found) {
     every family in found.false_families {
@@ -96,13 +105,29 @@ pub fn App.findings(self) -> Report? {
   }
 
   if not @is_revealed { return none }
-  Report(@proposal(), @world.population.living, @hidden, @chosen_family)
+  proposal = @proposal()
+  findings = Report(proposal, @world.population.living, @hidden, @chosen_family)
+  prove every at, fork in proposal.forks {
+    verdict.is_true_to_history(findings.verdicts[at], fork, @world.population)
+  } by {
+    verdict.the_record_is_enough(findings.verdicts[at], fork, @world.population)
+  }
+
+  findings
 }
 
 // Returns the classifier's tree. It's cheap to build, so it's never stored and can't go stale.
 pub fn App.proposal(self) -> Tree {
   // The classifier gets every living beetle, with just the hidden traits masked.
   claim result == classifier.classify(classifier.mask(@world.population.specimens(), @hidden))
+
+  // It has every living species exactly once, and none on both sides of a fork.
+  claim every name: Text {
+    result.leaves.count(leaf => leaf == name)
+      == @world.population.living.count(species => species.name == name)
+  }
+
+  claim every fork in result.forks { fork.has_two_sides() }
 
   classifier.classify(classifier.mask(@world.population.specimens(), @hidden))
 }

@@ -47,8 +47,7 @@ spec fn have_outsider(a: [Ancestor], b: [Ancestor], c: [Ancestor]) -> Bool {
   are_closer(a, b, c) or are_closer(a, c, b) or are_closer(b, c, a)
 }
 
-// Of any three species, two share an ancestor that the third lacks. So every fork has just two
-// branches, and there's no room for a family that the tree doesn't show.
+// Of any three species, two share an ancestor that the third lacks, since a fork has two branches.
 spec fn are_resolved(lines: [Lineage]) -> Bool {
   every i, a in lines {
     every j, b in lines {
@@ -66,11 +65,31 @@ pub spec fn agree(record: [Lineage], history: [Lineage]) -> Bool {
   }
 }
 
+spec fn share_one_since(a: [Ancestor], b: [Ancestor], generation: Int) -> Bool {
+  any elder in a { b.has(elder) and elder.split_in >= generation }
+}
+
+// The nearest common ancestor of these two species is on record.
+spec fn has_fork(record: [Lineage], history: [Lineage], i: Int, j: Int) -> Bool {
+  require record.size == history.size, 0 <= i < record.size, 0 <= j < record.size
+
+  i == j or every elder in history[i] {
+    if history[j].has(elder) { share_one_since(record[i], record[j], elder.split_in) }
+  }
+}
+
+spec fn has_every_fork(record: [Lineage], history: [Lineage]) -> Bool {
+  record.size == history.size and every i in 0..record.size {
+    every j in 0..record.size { has_fork(record, history, i, j) }
+  }
+}
+
 pub spec fn is_true_to(record: [Lineage], history: [Lineage]) -> Bool {
-  agree(record, history)
-    and are_nested(history)
-    and are_related(record)
-    and are_resolved(record)
+  are_nested(history)
+    and are_related(history)
+    and are_resolved(history)
+    and agree(record, history)
+    and has_every_fork(record, history)
     and every line in record { is_oldest_first(line) }
 }
 
@@ -105,55 +124,49 @@ pub proof fn a_split_keeps_it_true(
 
   claim is_true_to(after_split(record, index, parent), after_split(history, index, parent))
 
-  later = after_split(record, index, parent)
+  later = after_split(history, index, parent)
   prove predate(record, parent.split_in)
-  prove agree(later, after_split(history, index, parent))
-  prove are_nested(after_split(history, index, parent))
+  prove agree(after_split(record, index, parent), later)
+  prove has_every_fork(after_split(record, index, parent), later)
+  prove are_nested(later)
   prove are_related(later)
   prove every i, a in later {
     every j, b in later {
       every k, c in later { i == j or j == k or i == k or have_outsider(a, b, c) }
     }
   } by {
-    three_after_split(record, index, parent, i, j, k)
+    three_after_split(history, index, parent, i, j, k)
   }
 }
 
-proof fn three_after_split(
-  record: [Lineage],
-  index: Int,
-  parent: Ancestor,
-  i: Int,
-  j: Int,
-  k: Int,
-) {
-  require are_resolved(record), 0 <= index < record.size, predate(record, parent.split_in)
-  require 0 <= i <= record.size, 0 <= j <= record.size, 0 <= k <= record.size
+proof fn three_after_split(lines: [Lineage], index: Int, parent: Ancestor, i: Int, j: Int, k: Int) {
+  require are_resolved(lines), 0 <= index < lines.size, predate(lines, parent.split_in)
+  require 0 <= i <= lines.size, 0 <= j <= lines.size, 0 <= k <= lines.size
 
-  spec later = after_split(record, index, parent)
+  spec later = after_split(lines, index, parent)
   claim i == j or j == k or i == k or have_outsider(later[i], later[j], later[k])
 
   (x, y, z) = (
-    old_place(i, index, record.size),
-    old_place(j, index, record.size),
-    old_place(k, index, record.size),
+    old_place(i, index, lines.size),
+    old_place(j, index, lines.size),
+    old_place(k, index, lines.size),
   )
   prove every elder: Ancestor {
-    later[i].has(elder) == (record[x].has(elder) or (x == index and elder == parent))
+    later[i].has(elder) == (lines[x].has(elder) or (x == index and elder == parent))
   }
 
   prove every elder: Ancestor {
-    later[j].has(elder) == (record[y].has(elder) or (y == index and elder == parent))
+    later[j].has(elder) == (lines[y].has(elder) or (y == index and elder == parent))
   }
 
   prove every elder: Ancestor {
-    later[k].has(elder) == (record[z].has(elder) or (z == index and elder == parent))
+    later[k].has(elder) == (lines[z].has(elder) or (z == index and elder == parent))
   }
 
   prove later[i].has(parent) == (x == index)
     and later[j].has(parent) == (y == index)
     and later[k].has(parent) == (z == index)
-  prove x == y or y == z or x == z or have_outsider(record[x], record[y], record[z])
+  prove x == y or y == z or x == z or have_outsider(lines[x], lines[y], lines[z])
 }
 
 pub proof fn a_death_keeps_it_true(
@@ -167,29 +180,57 @@ pub proof fn a_death_keeps_it_true(
   claim is_true_to(after_death(record, index, nearest), history.without(index))
 
   later = after_death(record, index, nearest)
-  prove are_nested(record)
-  prove agree(later, history.without(index))
-  prove are_nested(history.without(index))
+  survivors = history.without(index)
+  prove agree(later, survivors)
+  prove are_nested(survivors)
+  prove are_related(survivors)
+  prove are_resolved(survivors)
   prove every line in record { is_oldest_first(drop(line, nearest)) } by {
     stays_in_order(line, nearest)
   }
 
   prove every line in later { is_oldest_first(line) }
-  survivors = record.without(index)
-  prove every i, a in survivors {
-    every j, b in survivors { i == j or can_spare(a, b, nearest) }
+  prove every i in 0..later.size {
+    every j in 0..later.size { has_fork(later, survivors, i, j) }
   } by {
-    if i != j {
-      prove have_outsider(
-        record[old_place(i, index, record.size)],
-        record[old_place(j, index, record.size)],
-        record[index],
-      )
-      a_newer_ancestor_remains(a, b, record[index], nearest)
-    }
+    two_after_death(record, history, index, nearest, i, j)
+  }
+}
+
+proof fn two_after_death(
+  record: [Lineage],
+  history: [Lineage],
+  index: Int,
+  nearest: Ancestor,
+  i: Int,
+  j: Int,
+) {
+  require is_true_to(record, history), 0 <= index < record.size, record[index].last() == nearest
+  require 0 <= i < record.size - 1, 0 <= j < record.size - 1
+
+  spec later = after_death(record, index, nearest)
+  claim has_fork(later, history.without(index), i, j)
+
+  if i == j { return }
+  (x, y) = (old_place(i, index, record.size), old_place(j, index, record.size))
+  prove later[i] == drop(record[x], nearest) and later[j] == drop(record[y], nearest)
+  prove history.without(index)[i] == history[x] and history.without(index)[j] == history[y]
+  prove has_fork(record, history, x, y)
+  if record[x].has(nearest) and record[y].has(nearest) {
+    a_newer_ancestor_remains(record, history, index, nearest, x, y)
   }
 
-  forgetting_loses_nothing(survivors, nearest)
+  still_shared(record[x], record[y], nearest)
+}
+
+proof fn still_shared(a: [Ancestor], b: [Ancestor], forgotten: Ancestor) {
+  require if a.has(forgotten) and b.has(forgotten) { share_one_since(a, b, forgotten.split_in + 1) }
+
+  claim every elder: Ancestor {
+    if share_one_since(a, b, elder.split_in) {
+      share_one_since(drop(a, forgotten), drop(b, forgotten), elder.split_in)
+    }
+  }
 }
 
 proof fn stays_in_order(line: [Ancestor], forgotten: Ancestor) {
@@ -198,59 +239,61 @@ proof fn stays_in_order(line: [Ancestor], forgotten: Ancestor) {
   claim is_oldest_first(drop(line, forgotten))
 }
 
-// If both descend from this ancestor, they share a newer one too.
-spec fn can_spare(a: [Ancestor], b: [Ancestor], forgotten: Ancestor) -> Bool {
-  not (a.has(forgotten) and b.has(forgotten))
-    or any elder in a { b.has(elder) and elder.split_in > forgotten.split_in }
-}
-
 // The dead species was alone on its branch of its nearest ancestor, so two others that descend from
 // that one are both on the other branch.
 proof fn a_newer_ancestor_remains(
-  a: [Ancestor],
-  b: [Ancestor],
-  dead: [Ancestor],
+  record: [Lineage],
+  history: [Lineage],
+  dead: Int,
   nearest: Ancestor,
+  i: Int,
+  j: Int,
 ) {
-  require is_oldest_first(dead), dead.last() == nearest, have_outsider(a, b, dead)
-  require nests_with(dead, a), nests_with(dead, b), nests_with(a, dead)
+  require is_true_to(record, history), 0 <= dead < record.size, record[dead].last() == nearest
+  require 0 <= i < record.size, 0 <= j < record.size, i != j, i != dead, j != dead
+  require record[i].has(nearest), record[j].has(nearest)
 
-  claim can_spare(a, b, nearest)
+  claim share_one_since(record[i], record[j], nearest.split_in + 1)
 
-  prove dead.has(nearest) and every elder in dead { elder.split_in <= nearest.split_in }
+  prove every elder in record[dead] { elder.split_in <= nearest.split_in }
+  prove history[i].has(nearest) and history[j].has(nearest) and history[dead].has(nearest)
+  prove not are_closer(history[i], history[dead], history[j])
+  prove not are_closer(history[j], history[dead], history[i])
+  prove are_closer(history[i], history[j], history[dead])
 }
 
-proof fn forgetting_loses_nothing(lines: [Lineage], forgotten: Ancestor) {
-  require are_nested(lines), are_related(lines), are_resolved(lines)
-  require every i, a in lines {
-    every j, b in lines { i == j or can_spare(a, b, forgotten) }
+// A forgotten ancestor of two or more species has a stand-in on record, with the same descendants.
+pub proof fn no_family_is_lost(
+  record: [Lineage],
+  history: [Lineage],
+  elder: Ancestor,
+  i: Int,
+  j: Int,
+) {
+  require is_true_to(record, history), 0 <= i < record.size, 0 <= j < record.size, i != j
+  require history[i].has(elder), history[j].has(elder)
+
+  claim any head in record[i] {
+    every k in 0..record.size { record[k].has(head) == history[k].has(elder) }
   }
 
-  spec later = lines.map(line => drop(line, forgotten))
-  claim are_related(later)
-  claim are_resolved(later)
+  prove share_one_since(record[i], record[j], elder.split_in)
 
-  prove every i, a in lines {
-    every j, b in lines {
-      every k, c in lines {
-        if i != j and are_closer(a, b, c) { are_closer(later[i], later[j], later[k]) }
-      }
+  head = record[i].first_where(other => other.split_in >= elder.split_in) else return
+  prove every other in record[i] {
+    other.split_in < elder.split_in or head.split_in <= other.split_in
+  }
+
+  prove record[i].has(head) and history[i].has(head)
+  prove every k in 0..record.size { record[k].has(head) == history[k].has(elder) } by {
+    prove record[k].has(head) == history[k].has(head)
+    prove nests_with(history[i], history[k]) and has_fork(record, history, i, k)
+    prove every other in record[i] {
+      history[i].has(other) and record[k].has(other) == history[k].has(other)
     }
-  } by {
-    if i != j { still_closer(a, b, c, forgotten) }
-  }
 
-  prove every i, a in lines {
-    every j, b in lines { i == j or are_closer(later[i], later[j], []) }
-  } by {
-    if i != j { still_closer(a, b, [], forgotten) }
-  }
-}
-
-proof fn still_closer(a: [Ancestor], b: [Ancestor], outsider: [Ancestor], forgotten: Ancestor) {
-  require can_spare(a, b, forgotten), nests_with(a, outsider)
-
-  claim if are_closer(a, b, outsider) {
-    are_closer(drop(a, forgotten), drop(b, forgotten), drop(outsider, forgotten))
+    prove if k != i and history[k].has(elder) {
+      share_one_since(record[i], record[k], elder.split_in)
+    }
   }
 }

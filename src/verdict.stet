@@ -1,7 +1,8 @@
 // Checks the classifier's families against the true ancestry, and finds what fooled it.
 import ./anatomy/looks { Feature, Trait, form_count }
-import ./ancestry { Ancestor, Species }
+import ./ancestry { Ancestor, Population, Species }
 import ./classifier/tree { Fork }
+import ./lineages
 
 // A feature that both sides of a fork have, though they didn't inherit it from one ancestor.
 pub data Lookalike {
@@ -32,6 +33,38 @@ pub spec fn is_just(verdict: Verdict, fork: Fork, living: [Species]) -> Bool {
   match verdict {
     :correct(elder) => are_the_descendants(family, elder, living)
     :mistaken(_) => every elder: Ancestor { not are_the_descendants(family, elder, living) }
+  }
+}
+
+// The same rule, for all the ancestors that ever lived.
+pub spec fn is_true_to_history(verdict: Verdict, fork: Fork, population: Population) -> Bool {
+  family = fork.upper + fork.lower
+  match verdict {
+    :correct(elder) => population.is_family_of(elder, family)
+    :mistaken(_) => every elder: Ancestor { not population.is_family_of(elder, family) }
+  }
+}
+
+pub proof fn the_record_is_enough(verdict: Verdict, fork: Fork, population: Population) {
+  require is_just(verdict, fork, population.living), fork.has_two_sides()
+
+  claim is_true_to_history(verdict, fork, population)
+
+  living = population.living
+  family = fork.upper + fork.lower
+  record = ancestry.record_of(living)
+  prove family.has(fork.upper[0]) and family.has(fork.lower[0])
+  i = living.find_where(species => species.name == fork.upper[0]) else return
+  j = living.find_where(species => species.name == fork.lower[0]) else return
+  prove every at, species in living { record[at] == species.lineage }
+  prove every elder: Ancestor {
+    if population.is_family_of(elder, family) {
+      any head in record[i] { are_the_descendants(family, head, living) }
+    }
+  } by {
+    if population.is_family_of(elder, family) {
+      lineages.no_family_is_lost(record, population.history, elder, i, j)
+    }
   }
 }
 

@@ -40,6 +40,16 @@ fn mask_one(beetle: Looks, hidden: [Trait]) -> Looks {
 
 type Group = List<Specimen>
 
+spec fn are_apart(groups: [Group]) -> Bool {
+  every i, a in groups {
+    every j, b in groups {
+      i == j or every one in a {
+        every other in b { one.name != other.name }
+      }
+    }
+  }
+}
+
 // Two groups are as alike as their average pair of beetles: `matches` traits in `pairs` pairs.
 data Likeness { matches: Int, pairs: Int } where pairs > 0
 
@@ -93,12 +103,20 @@ pub fn classify(specimens: [Specimen]) -> Tree uses nothing {
   }
 
   claim result.forks.size == specimens.size - 1
+  claim if specimens.all_distinct(member => member.name) {
+    every fork in result.forks { fork.has_two_sides() }
+  }
 
   var groups: List<Group> = specimens.map(specimen => [specimen]), forks = List<Fork>()
   while groups.size > 1 {
     invariant every name: Text {
       groups.sum(group => group.count(member => member.name == name))
         == specimens.count(member => member.name == name)
+    }
+
+    invariant every group in groups { group.size > 0 }
+    invariant if specimens.all_distinct(member => member.name) {
+      are_apart(groups) and every fork in forks { fork.has_two_sides() }
     }
 
     (i, j) = closest_pair(groups)
