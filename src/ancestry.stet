@@ -69,6 +69,7 @@ pub type Population {
   pub readonly history: ProofOnly<List<Lineage>>,
 }
   claim lineages.is_true_to(record_of(@living), @history)
+  claim lineages.is_lean(record_of(@living))
   // The beetles never all die.
   claim @living.size >= 1
   // Trees and verdicts know a species by its name alone.
@@ -189,6 +190,7 @@ pub fn Population.split(
   spec elder = Ancestor { name: @living[index].name, split_in: generation }
   spec record = record_of(@living)
   proof lineages.a_split_keeps_it_true(record, @history, index, elder)
+  proof lineages.a_split_keeps_it_lean(record, index, elder)
   @history = proof_only(lineages.after_split(@history, index, elder))
 
   parent = @living.remove(index)
@@ -224,6 +226,7 @@ pub fn Population.die_out(edit self, index: Size) {
   spec record = record_of(old @living)
   prove record_of(@living) == lineages.after_death(record, index, nearest)
   proof lineages.a_death_keeps_it_true(record, @history, index, nearest)
+  proof lineages.a_death_keeps_it_lean(record, index, nearest)
   @history = proof_only(@history.without(index))
 }
 

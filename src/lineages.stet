@@ -297,3 +297,143 @@ pub proof fn no_family_is_lost(
     }
   }
 }
+
+// This is the nearest ancestor that the two have in common.
+spec fn part_at(a: [Ancestor], b: [Ancestor], elder: Ancestor) -> Bool {
+  a.has(elder) and b.has(elder) and not share_one_since(a, b, elder.split_in + 1)
+}
+
+spec fn is_needed(record: [Lineage], i: Int, elder: Ancestor) -> Bool {
+  require 0 <= i < record.size
+
+  any j in 0..record.size { j != i and part_at(record[i], record[j], elder) }
+}
+
+// An ancestor stays on record only while both of its branches live.
+pub spec fn is_lean(record: [Lineage]) -> Bool {
+  every i, line in record {
+    every elder in line { is_needed(record, i, elder) }
+  }
+}
+
+pub proof fn a_split_keeps_it_lean(record: [Lineage], index: Int, parent: Ancestor) {
+  require is_lean(record), 0 <= index < record.size, predate(record, parent.split_in)
+
+  spec later = after_split(record, index, parent)
+  claim is_lean(later)
+
+  prove every i, line in later {
+    every elder in line { is_needed(later, i, elder) }
+  } by {
+    needed_after_split(record, index, parent, i, elder)
+  }
+}
+
+proof fn needed_after_split(
+  record: [Lineage],
+  index: Int,
+  parent: Ancestor,
+  i: Int,
+  elder: Ancestor,
+) {
+  require is_lean(record), 0 <= index < record.size, predate(record, parent.split_in)
+  require 0 <= i <= record.size, after_split(record, index, parent)[i].has(elder)
+
+  spec later = after_split(record, index, parent)
+  claim is_needed(later, i, elder)
+
+  x = old_place(i, index, record.size)
+  if elder == parent {
+    sister = if i == record.size { i - 1 } else { record.size }
+    prove part_at(later[i], later[sister], elder)
+  } else {
+    prove record[x].has(elder)
+    y = cousin(record, x, elder)
+    j = if y == index { record.size } else if y < index { y } else { y - 1 }
+    prove part_at(later[i], later[j], elder)
+  }
+}
+
+// Returns the position of a species on the other branch of this ancestor.
+spec fn cousin(record: [Lineage], i: Int, elder: Ancestor) -> Int {
+  require 0 <= i < record.size
+
+  claim 0 <= result < record.size
+  claim if is_needed(record, i, elder) { result != i and part_at(record[i], record[result], elder) }
+
+  range_list(0, record.size).first_where(j => j != i and part_at(record[i], record[j], elder))
+    else i
+}
+
+pub proof fn a_death_keeps_it_lean(record: [Lineage], index: Int, nearest: Ancestor) {
+  require is_lean(record), are_nested(record), 0 <= index < record.size
+  require is_oldest_first(record[index]), record[index].last() == nearest
+
+  spec later = after_death(record, index, nearest)
+  claim is_lean(later)
+
+  prove every i, line in later {
+    every elder in line { is_needed(later, i, elder) }
+  } by {
+    needed_after_death(record, index, nearest, i, elder)
+  }
+}
+
+proof fn needed_after_death(
+  record: [Lineage],
+  index: Int,
+  nearest: Ancestor,
+  i: Int,
+  elder: Ancestor,
+) {
+  require is_lean(record), are_nested(record), 0 <= index < record.size
+  require is_oldest_first(record[index]), record[index].last() == nearest
+  require 0 <= i < record.size - 1, after_death(record, index, nearest)[i].has(elder)
+
+  spec later = after_death(record, index, nearest)
+  claim is_needed(later, i, elder)
+
+  x = old_place(i, index, record.size)
+  prove later[i] == drop(record[x], nearest)
+  prove record[x].has(elder) and elder != nearest and record[index].has(nearest)
+  prove is_needed(record, x, elder) and is_needed(record, index, nearest)
+
+  // If the dead species stood for the other branch, its closest relative takes its place.
+  first = cousin(record, x, elder)
+  y = if first == index { cousin(record, index, nearest) } else { first }
+  if first == index {
+    prove elder.split_in < nearest.split_in
+    a_relative_parts_there_too(record[x], record[index], record[y], elder, nearest)
+  }
+
+  j = if y < index { y } else { y - 1 }
+  prove j != i and later[j] == drop(record[y], nearest)
+  prove part_at(later[i], later[j], elder)
+}
+
+proof fn a_relative_parts_there_too(
+  a: [Ancestor],
+  b: [Ancestor],
+  relative: [Ancestor],
+  elder: Ancestor,
+  newer: Ancestor,
+) {
+  require part_at(a, b, elder), elder.split_in < newer.split_in, b.has(newer), relative.has(newer)
+  require nests_with(b, relative), nests_with(relative, a), nests_with(relative, b)
+
+  claim part_at(a, relative, elder) and not a.has(newer)
+}
+
+// Each ancestor in a lineage has a different living species on its other branch.
+pub proof fn a_lean_lineage_is_short(record: [Lineage], i: Int) {
+  require is_lean(record), 0 <= i < record.size, is_oldest_first(record[i])
+
+  claim record[i].size < record.size
+
+  pigeonhole_in_range(
+    record[i],
+    elder => cousin(record, i, elder) - Int(cousin(record, i, elder) > i),
+    0,
+    record.size - 1,
+  )
+}
