@@ -104,9 +104,22 @@ pub fn Population.specimens(self) -> List<Specimen> {
   @living.map(species => species.specimen()).sorted_by(specimen => specimen.name[..])
 }
 
-// Returns whether a living species or one of its ancestors has this name.
-pub fn Population.remembers(self, name: Str) -> Bool {
-  @living.any(species => species.name == name or species.lineage.any(elder => elder.name == name))
+// Returns the names of the living species and their ancestors.
+pub fn Population.names_in_use(self) -> List<Text> {
+  claim result.size <= @living.size * @living.size
+  claim every species in @living { result.has(species.name) }
+
+  var names = List<Text>()
+  for at, species in @living {
+    invariant names.size <= at * @living.size
+    invariant every done in @living[..at] { names.has(done.name) }
+
+    proof lineages.a_lean_lineage_is_short(record_of(@living), at)
+    names.push(species.name)
+    for elder in species.lineage { names.push_unique(elder.name) }
+  }
+
+  names
 }
 
 // These names are exactly the living descendants of this ancestor, even if it has been forgotten.

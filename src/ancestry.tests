@@ -8,7 +8,7 @@ test "a split replaces the parent, which becomes an ancestor" {
   expect cousins().pedigrees()
     == ["Eve North Ann", "Eve North Cat", "Eve South Dot", "Eve South Bea"]
   expect cousins().named("North") is none
-  expect cousins().remembers("North") and not cousins().remembers("West")
+  expect cousins().names_in_use().sorted() == ["Ann", "Bea", "Cat", "Dot", "Eve", "North", "South"]
 }
 
 test "a daughter inherits each form with its origin" {

@@ -23,6 +23,8 @@ pub type App {
   // How long the classifier has been working on its present tree.
   sorting_ticks: Size = 0,
 }
+  // The next generation is never overdue.
+  claim @sorting_ticks <= @ticks < ticks_per_generation
   // Only time moves evolution along. Hiding a trait can't touch it, or even delay it.
   claim every method except [tick, step, next_generation] {
     identical(@world, old @world) and @ticks == old @ticks
@@ -34,16 +36,18 @@ pub fn App.new(seed: Int) -> App {
 }
 
 pub fn App.tick(edit self) {
+  claim never panics except [evolution.count_is_full]
+
   // What time does to the world depends on the pause, and on no other choice of the user's.
   spec is_due = not (old @is_paused) and (old @ticks) + 1 == ticks_per_generation
   claim identical(@world, if is_due { (old @world).next() } else { old @world })
   claim @ticks == if is_due { 0 } else if old @is_paused { old @ticks } else { old @ticks + 1 }
 
   if @is_paused { return }
+  @parade.tick(@world.population)
+  if @ticks + 1 == ticks_per_generation { return @next_generation() }
   @ticks += 1
   @sorting_ticks += 1
-  @parade.tick(@world.population)
-  if @ticks == ticks_per_generation { @next_generation() }
 }
 
 // Skips to the next generation. The parade moves up too, or a paused one would fill with ghosts.

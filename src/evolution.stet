@@ -65,7 +65,7 @@ pub proof fn the_record_stays_small(world: World, index: Size) {
 pub fn World.founded(seed: Int) -> World {
   var rng = random.new(seed), forms: [looks.Form; trait_count] = [0; trait_count]
   for edit form in forms { form = rng.below(form_count) }
-  name = names.invent(edit rng, _ => false)
+  name = names.invent(edit rng, [])
   founder = Species { name, looks: Looks { forms }, home: pick(edit rng, Habitat.all) }
   World { population: Population(founder), rng }
 }
@@ -78,6 +78,9 @@ pub fn World.new(seed: Int) -> World {
 
 // Returns the world one generation later.
 pub fn World.next(self) -> World uses nothing {
+  // The screen undoes a tick that panics, so a panic here would stop the parade for good.
+  claim never panics except [count_is_full]
+
   claim result.generation == @generation + 1
   claim result.population.living.size >= min(@population.living.size + 1, min_species)
 
@@ -86,7 +89,7 @@ pub fn World.next(self) -> World uses nothing {
     and entry.generation == result.generation
     and entry.event.explains(@population, result.population, result.generation)
 
-  generation = @generation + 1
+  generation = @generation.checked_add(1) else count_is_full()
   var population = copy @population, rng = @rng
   count = population.living.size
   event = if count >= min_species and rng.chance(chance_of_change) {
@@ -101,17 +104,22 @@ pub fn World.next(self) -> World uses nothing {
   World { population, generation, chronicle, rng }
 }
 
+pub fn count_is_full() -> never { panic("that many generations would take a trillion years") }
+
 fn split_one(edit population: Population, edit rng: Rng, generation: Int) -> Event {
+  proved require population.living.size < max_species
   proved require lineages.predate(population.history, generation)
 
+  claim never panics
   claim result.explains(old population, population, generation)
 
   index =
     lowest_of_draws(edit rng, population.living.map(species => species.born_in), rivals_for_fate)
   parent = population.living[index]
+  taken = population.names_in_use()
 
   stayer = Offspring {
-    name: names.invent(edit rng, name => population.remembers(name)),
+    name: names.invent(edit rng, taken),
     home: parent.home,
     novelty: choose_novelty(edit rng, population, novelties(parent.looks), parent.home),
   }
@@ -120,7 +128,7 @@ fn split_one(edit population: Population, edit rng: Rng, generation: Int) -> Eve
   others = novelties(parent.looks).filter(novelty => novelty.kind != stayer.novelty.kind)
   home = pick(edit rng, Habitat.all.filter(other => other != parent.home))
   wanderer = Offspring {
-    name: names.invent(edit rng, name => population.remembers(name) or name == stayer.name),
+    name: names.invent(edit rng, taken + [stayer.name]),
     home,
     novelty: choose_novelty(edit rng, population, others, home),
   }
@@ -141,6 +149,9 @@ fn change_one(edit population: Population, edit rng: Rng, generation: Int) -> Ev
 }
 
 fn end_one(edit population: Population, edit rng: Rng) -> Event {
+  proved require population.living.size > 1
+
+  claim never panics
   claim every generation: Int { result.explains(old population, population, generation) }
 
   index =
@@ -152,11 +163,19 @@ fn end_one(edit population: Population, edit rng: Rng) -> Event {
 
 // Returns every feature that a beetle with these looks doesn't have.
 fn novelties(beetle: Looks) -> List<Feature> {
-  claim every feature in result { beetle.form(feature.kind) != feature.form }
+  claim every feature: Feature {
+    result.has(feature) == (beetle.form(feature.kind) != feature.form)
+  }
 
-  Trait.all
-    .flat_map(kind => List.filled_by(form_count, form => Feature { kind, form }))
-    .filter(feature => beetle.form(feature.kind) != feature.form)
+  // So two sisters can always change different traits.
+  claim result.any(feature => feature.kind is :horns)
+    and result.any(feature => feature.kind is :legs)
+
+  features = Trait.all.flat_map(kind => List.filled_by(form_count, form => Feature { kind, form }))
+  prove every feature: Feature { features.has(feature) }
+  prove features.has(Feature { kind: :horns, form: (beetle.form(:horns) + 1) % form_count })
+  prove features.has(Feature { kind: :legs, form: (beetle.form(:legs) + 1) % form_count })
+  features.filter(feature => beetle.form(feature.kind) != feature.form)
 }
 
 // Either adapts to `home`, which makes lookalikes, or drifts toward something rare, which gives a
@@ -167,6 +186,9 @@ fn choose_novelty(
   options: [Feature],
   home: Habitat,
 ) -> Feature {
+  proved require options.size > 0
+
+  claim never panics
   claim options.has(result)
 
   useful = options.filter(feature => habitat.favored_in(home).has(feature))

@@ -12,10 +12,21 @@ const endings = "ana aria ator ax ella ides ina ion isca ites odes ola omus ops 
 const all_names: List<Text> =
   stems.words().list().flat_map(stem => endings.words().map(ending => "{stem}{ending}"))
 
-pub fn invent(edit rng: Rng, is_taken: fn(Str) -> Bool) -> Text {
-  claim not is_taken(result)
+pub const count = all_names.size
 
-  free = all_names.filter(name => not is_taken(name))
+claim all_names.all_distinct(name => name)
+
+pub fn invent(edit rng: Rng, taken: [Text]) -> Text {
+  proved require taken.size < count
+
+  claim never panics
+  claim not taken.has(result)
+
+  prove any name in all_names { not taken.has(name) } by {
+    if all_names.all(name => taken.has(name)) { pigeonhole(all_names, name => name, taken) }
+  }
+
+  free = all_names.filter(name => not taken.has(name))
   rng.choice(free) else panic("there are far more names than species and their ancestors")
 }
 
@@ -23,5 +34,5 @@ expect all_names.all(name => name.size <= max_length)
 
 test "a name that's taken isn't used" (seed: Int) {
   var rng = random.new(seed)
-  expect invent(edit rng, name => name != "Dorcella") == "Dorcella"
+  expect invent(edit rng, all_names.filter(name => name != "Dorcella")) == "Dorcella"
 }

@@ -13,6 +13,7 @@ pub type Parade {
   pub readonly ticks: Size = 0,
 }
   claim @marchers.size <= length
+  claim @ticks < ticks_per_marcher
 
 pub fn Parade.new(population: Population) -> Parade {
   var parade = Parade {}
@@ -21,8 +22,7 @@ pub fn Parade.new(population: Population) -> Parade {
 }
 
 pub fn Parade.tick(edit self, population: Population) {
-  @ticks += 1
-  if @ticks == ticks_per_marcher { @admit(population) }
+  if @ticks + 1 == ticks_per_marcher { @admit(population) } else { @ticks += 1 }
 }
 
 // Lets the marchers evolve in mid-stride. One whose species has split becomes its first daughter.
