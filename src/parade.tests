@@ -4,7 +4,7 @@ import ./samples { cousins, offspring }
 // Returns the names of the next few to walk on.
 fn Parade.arrivals(edit self, population: Population, count: Size) -> List<Text> {
   for _ in 0..count * ticks_per_marcher { @tick(population) }
-  @marchers[..count].map(marcher => marcher.name).reversed()
+  @marchers[..count].map(marcher => marcher.species.name).reversed()
 }
 
 test "every species gets its turn" {
@@ -23,7 +23,9 @@ test "a marcher changes with its species" {
   var population = cousins(), parade = Parade(population)
   population.change(0, Feature { kind: :legs, form: 3 }, 4)
   parade.refresh(population)
-  expect parade.marchers.all(marcher => (marcher.looks.legs() is :oar) == (marcher.name == "Ann"))
+  expect parade.marchers.all(
+    marcher => (marcher.species.looks.legs() is :oar) == (marcher.species.name == "Ann")
+  )
 }
 
 test "a marcher that splits becomes its daughter, and one that dies walks on" {
@@ -31,5 +33,7 @@ test "a marcher that splits becomes its daughter, and one that dies walks on" {
   population.split(0, offspring("Fay", :legs, 1), offspring("Gus", :body, 2), 4)
   population.die_out(0)
   parade.refresh(population)
-  expect parade.marchers[..4].map(marcher => marcher.name).sorted() == ["Bea", "Cat", "Dot", "Fay"]
+  expect parade.marchers[..4].map(marcher => marcher.species.name).sorted()
+    == ["Bea", "Cat", "Dot", "Fay"]
+  expect parade.marchers.all(marcher => marcher.is_ghost == (marcher.species.name == "Cat"))
 }

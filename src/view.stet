@@ -65,7 +65,7 @@ fn exhibits(state: App, columns: Size, rows: Size) {
   parade_rows = min(min(free - min_note_rows, free * 7 / 10), max(columns / 12, 7))
   if parade_rows >= min_parade_rows {
     ui.canvas(height: :fixed(parade_rows), (edit frame) => {
-      procession.draw(edit frame, state.parade, state.world, state.findings())
+      procession.draw(edit frame, state.parade, state.world.generation, state.findings())
     })
   }
 

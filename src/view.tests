@@ -211,3 +211,11 @@ test "a lookalike is shown with the generations in which it really arose" {
 
   expect shown > 10
 }
+
+test "a ghost stays a ghost when a new species is given its name" {
+  var visitor = Visitor(1, (600, 24))
+  while visitor.state.world.generation < 203 { visitor.state.step() }
+  expect visitor.press(" ").contains("203 Noctites dies out")
+  screen = visitor.press("n")
+  expect screen.contains("Noctites (") and screen.contains("Noctites †")
+}

@@ -1,9 +1,7 @@
 // Draws the parade, with a label under each beetle.
 import math { tau }
 import extra/tui { Frame, Run }
-import /src/ancestry { Species }
-import /src/evolution { World }
-import /src/parade { Parade, ticks_per_marcher }
+import /src/parade { Marcher, Parade, ticks_per_marcher }
 import /src/report { Report }
 import ./palette
 import ./portrait { Inks }
@@ -12,7 +10,7 @@ const strides_per_marcher = 5.0
 const generations_as_new = 2
 const ghost_inks = Inks { shell: palette.faint, limbs: palette.faint }
 
-pub fn draw(edit frame: Frame, shown: Parade, world: World, findings: Report?) {
+pub fn draw(edit frame: Frame, shown: Parade, generation: Int, findings: Report?) {
   portrait_rows = Size.of(frame.rows - 1) else return
   width = portrait.width(portrait_rows)
   spacing = max(width + 1, frame.columns.ceil_div(parade.length - 1))
@@ -22,32 +20,33 @@ pub fn draw(edit frame: Frame, shown: Parade, world: World, findings: Report?) {
 
     // Each species walks out of step with the others.
     strides = strides_per_marcher * F64(shown.ticks) / F64(ticks_per_marcher)
-    stride = (tau * strides + F64(marcher.born_in)).sin()
-    is_alive = world.population.named(marcher.name) is not none
-    inks = if is_alive { portrait.natural_inks(marcher.looks) } else { ghost_inks }
-    portrait.engrave(marcher.looks, portrait_rows, stride, inks).print(edit frame, column, 0)
+    stride = (tau * strides + F64(marcher.species.born_in)).sin()
+    inks = if marcher.is_ghost { ghost_inks } else { portrait.natural_inks(marcher.species.looks) }
+    portrait.engrave(marcher.species.looks, portrait_rows, stride, inks)
+      .print(edit frame, column, 0)
 
     label = [
-      Run { text: marcher.name, style: inks.shell },
-      accusation(marcher, findings) else remark(marcher, is_alive, world.generation),
+      Run { text: marcher.species.name, style: inks.shell },
+      accusation(marcher, findings) else remark(marcher, generation),
     ]
     frame.put_row(column + (width - tui.row_width(label)) / 2, portrait_rows, label)
   }
 }
 
 // A member of the false family that has the focus is labeled with its chief lookalike.
-fn accusation(marcher: Species, findings: Report?) -> Run? {
+fn accusation(marcher: Marcher, findings: Report?) -> Run? {
   found = try findings
   family = try found.focused()
-  if not family.members.has(marcher.name) { return none }
-  match family.mistake.lookalikes.first_where(alike => alike.bearers.has(marcher.name)) {
+  name = marcher.species.name
+  if marcher.is_ghost or not family.members.has(name) { return none }
+  match family.mistake.lookalikes.first_where(alike => alike.bearers.has(name)) {
     some(alike) => Run { text: " ✗ {alike.feature.word()}", style: palette.accused }
     none => Run { text: " ✗", style: palette.accused }
   }
 }
 
-fn remark(marcher: Species, is_alive: Bool, generation: Int) -> Run {
-  if not is_alive { return Run { text: " †", style: palette.faint } }
-  is_new = generation - marcher.born_in < generations_as_new
+fn remark(marcher: Marcher, generation: Int) -> Run {
+  if marcher.is_ghost { return Run { text: " †", style: palette.faint } }
+  is_new = generation - marcher.species.born_in < generations_as_new
   Run { text: if is_new { " new!" } else { "" }, style: palette.busy }
 }
