@@ -49,8 +49,8 @@ test "a form that's lost and regained has arisen again" {
 
 // A plain model that reads only the chronicle, and never forgets. A line's `path` spells out every
 // turn taken since the founder, so its ancestors are the prefixes of that. `sources` names, for
-// each trait, the mutation that it was inherited from.
-data Line { path: Text, looks: Looks, sources: List<Text> }
+// each trait, the mutation that it was inherited from. `elders` names the species at each turn.
+data Line { path: Text, looks: Looks, sources: List<Text>, elders: List<Text> = [] }
 
 fn Line.after(self, turn: Str, novelty: Feature, generation: Int) -> Line {
   var line = Line { ..self, path: @path + turn }
@@ -62,7 +62,8 @@ fn Line.after(self, turn: Str, novelty: Feature, generation: Int) -> Line {
 fn follow(edit lines: Map<Text, Line>, entry: evolution.Entry) {
   match entry.event {
     :split(parent, stayer, wanderer) => {
-      line = lines.swap_remove(parent) else panic("the parent was alive")
+      var line = lines.swap_remove(parent) else panic("the parent was alive")
+      line.elders.push(parent)
       lines[stayer.name] = line.after("s", stayer.novelty, entry.generation)
       lines[wanderer.name] = line.after("w", wanderer.novelty, entry.generation)
     }
@@ -79,6 +80,16 @@ fn is_family(lines: Map<Text, Line>, family: [Text]) -> Bool {
   any size in 0..path.size {
     lines.all((name, line) => family.has(name) == line.path.starts_with(path.first_bytes(size)))
   }
+}
+
+// Returns the name of the family's nearest common ancestor, and of its other living descendants.
+fn nearest_kin(lines: Map<Text, Line>, family: [Text]) -> (Text, List<Text>) {
+  first = line_of(lines, family[0])
+  var shared = copy first.path
+  while not family.all(name => line_of(lines, name).path.starts_with(shared)) { _ = shared.pop() }
+  kin = lines.keys()
+    .filter(name => line_of(lines, name).path.starts_with(shared) and not family.has(name))
+  (first.elders[shared.size], kin.sorted())
 }
 
 fn convergences(lines: Map<Text, Line>, fork: Fork) -> Set<(Text, Feature)> {
@@ -117,6 +128,7 @@ test "verdicts agree with the whole history, and the classifier is only sometime
         mistake.lookalikes.flat_map(alike => alike.bearers.map(name => (copy name, alike.feature)))
       expect Set.of(blamed) == convergences(lines, fork)
       expect mistake.left_out.size > 0 and is_family(lines, fork.members() + mistake.left_out)
+      expect (mistake.nearest.name, mistake.left_out.sorted()) == nearest_kin(lines, fork.members())
       wrong += 1
       if blamed.size > 0 { fooled += 1 }
     }

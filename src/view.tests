@@ -219,3 +219,108 @@ test "a ghost stays a ghost when a new species is given its name" {
   screen = visitor.press("n")
   expect screen.contains("Noctites (") and screen.contains("Noctites †")
 }
+
+// Follows a branch of the classifier's tree to the right, as a reader's eye would, and returns the
+// names that it leads to. It notes the mark on each fork that it passes.
+fn read_branch(
+  rows: [List<Char>],
+  row: Size,
+  start: Size,
+  edit marks: Map<List<Text>, Char>,
+) -> List<Text> {
+  var column = start
+  while rows[row][column] == '─' { column += 1 }
+  if rows[row][column] == ' ' {
+    rest = rows[row][column + 1..].map(glyph => "{glyph}").join("")
+    return [rest.cut(' ').0]
+  }
+
+  var top = row, bottom = row
+  while rows[top][column] != '╭' { top -= 1 }
+  while rows[bottom][column] != '╰' { bottom += 1 }
+  upper = read_branch(rows, top, column + 1, edit marks)
+  members = upper + read_branch(rows, bottom, column + 1, edit marks)
+  marks[members] = rows[row][column]
+  members
+}
+
+// Returns each family that's drawn on a roomy screen, with the glyph at its fork.
+fn drawn_families(screen: Str) -> Map<List<Text>, Char> {
+  lines = screen.lines()
+  heading = lines.find_where(line => line.contains("The classifier")) else panic("it's shown")
+  rows = lines[heading..heading + cabinet.height(2)].map(line => line.char_list())
+  first_forks = rows.map(row => row.find_where(glyph => glyph is '┤' | '✓' | '✗') else 999)
+  root = first_forks.find_min_by(column => column) else panic("it has rows")
+  var marks = Map<List<Text>, Char>()
+  _ = read_branch(rows, root, first_forks[root], edit marks)
+  marks
+}
+
+test "the screen shows the proposed tree, and revealing only puts each verdict on its own fork" {
+  var visitor = Visitor(each(2, 4, 5), (100, 38))
+  _ = visitor.press(" ")
+  for key in "n1n1n2n3n2n4n5n6n3n".chars {
+    concealed = drawn_families(visitor.press("{key}"))
+    forks = visitor.state.proposal().forks
+    expect concealed == Map.of(forks, fork => (fork.members(), '┤'))
+
+    revealed = drawn_families(visitor.press("r"))
+    expect revealed.size == forks.size
+    for at, judged in visitor.findings().verdicts {
+      expect revealed.get(forks[at].members()) == if judged is :correct(_) { '✓' } else { '✗' }
+    }
+
+    _ = visitor.press("r")
+  }
+}
+
+test "each digit covers just its own column, and the parade still shows that trait" {
+  at = each(0..6)
+  var visitor = Visitor(1)
+  before = visitor.press(" ")
+  screen = visitor.press("{at + 1}")
+  expect visitor.state.hidden == [Trait.all[at]] and engraving(screen) == engraving(before)
+  for species in visitor.state.world.population.living {
+    var words = Trait.all.map(kind => species.looks.feature(kind).word())
+    words[at] = "░░░░░"
+    expect screen.words().list().join(" ").contains("{species.name} {words.join(" ")}")
+  }
+}
+
+test "the notes and the underlines tell of the lookalikes that were found, and no others" {
+  var visitor = Visitor(4, (120, 17)), lookalike_counts = Set<Int>()
+  _ = visitor.press(" r")
+  for _ in 0..40 {
+    screen = visitor.press("n")
+    findings = visitor.findings()
+    focused = findings.focused() else continue
+    mistake = focused.mistake
+    notes_shown = screen.cut_text("False family").1 else panic("a family is false")
+    [_, kin, blame, ..] = notes_shown.lines() else panic("the notes have three rows")
+    expect kin.contains("ancestor, {mistake.nearest.name},") and kin.contains(mistake.left_out[0])
+    expect blame.contains("No lookalike") == mistake.lookalikes.is_empty()
+    lookalike_counts.add(mistake.lookalikes.size)
+
+    var underlined = List<Text>()
+    for species in visitor.state.world.population.living {
+      for kind in Trait.all {
+        feature = species.looks.feature(kind)
+        expect blame.contains(feature.phrase())
+          == mistake.lookalikes.any(alike => alike.feature == feature)
+        accusers = findings.false_families.filter(family => {
+          family.mistake.lookalikes.any(
+            alike => alike.feature == feature and alike.bearers.has(species.name)
+          )
+        })
+
+        if accusers.size > 0 and not accusers.has(focused) { underlined.push(feature.word()) }
+      }
+    }
+
+    runs = visitor.look().runs().flat_map(row => row.filter(run => run.style.underline))
+    expect runs.map(run => run.text).sorted() == underlined.sorted()
+  }
+
+  // Each of the three ways of wording it was tried.
+  expect lookalike_counts.has(0) and lookalike_counts.has(1) and lookalike_counts.has(2)
+}
