@@ -68,6 +68,7 @@ pub type Population {
   // Every ancestor that each living species ever had. Only proofs can afford to remember them all.
   pub readonly history: ProofOnly<List<Lineage>>,
 }
+  // The lineages on record show just the families of that history, with no ancestor to spare.
   claim lineages.is_true_to(record_of(@living), @history)
   claim lineages.is_lean(record_of(@living))
   // The beetles never all die.
@@ -112,7 +113,6 @@ pub fn Population.names_in_use(self) -> List<Text> {
   var names = List<Text>()
   for at, species in @living {
     invariant names.size <= at * @living.size
-    invariant every done in @living[..at] { names.has(done.name) }
 
     proof lineages.a_lean_lineage_is_short(record_of(@living), at)
     names.push(species.name)
@@ -220,7 +220,6 @@ pub fn Population.change(edit self, index: Size, novelty: Feature, generation: I
   claim @follows_change(old self, index, novelty, generation)
 
   @living[index].grow(novelty, generation)
-  prove record_of(@living) == record_of(old @living)
 }
 
 // The dead species' nearest ancestor is forgotten with it, so that lineages don't grow for ever.

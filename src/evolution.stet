@@ -63,6 +63,10 @@ pub proof fn the_record_stays_small(world: World, index: Size) {
 
 // Returns a world of one species, from which all the others will descend.
 pub fn World.founded(seed: Int) -> World {
+  claim result.generation == 0
+    and result.population.living is [only]
+    and every kind: Trait { only.origin(kind) == 0 }
+
   var rng = random.new(seed), forms: [looks.Form; trait_count] = [0; trait_count]
   for edit form in forms { form = rng.below(form_count) }
   name = names.invent(edit rng, [])
@@ -111,6 +115,7 @@ fn split_one(edit population: Population, edit rng: Rng, generation: Int) -> Eve
   proved require lineages.predate(population.history, generation)
 
   claim never panics
+  claim population.living.size == old population.living.size + 1
   claim result.explains(old population, population, generation)
 
   index =
@@ -138,6 +143,8 @@ fn split_one(edit population: Population, edit rng: Rng, generation: Int) -> Eve
 }
 
 fn change_one(edit population: Population, edit rng: Rng, generation: Int) -> Event {
+  claim never panics
+  claim population.living.size == old population.living.size
   claim result.explains(old population, population, generation)
 
   last_changes = population.living.map(species => species.origins.max() else panic("it has traits"))
@@ -152,6 +159,7 @@ fn end_one(edit population: Population, edit rng: Rng) -> Event {
   proved require population.living.size > 1
 
   claim never panics
+  claim population.living.size == old population.living.size - 1
   claim every generation: Int { result.explains(old population, population, generation) }
 
   index =

@@ -129,7 +129,6 @@ pub proof fn a_split_keeps_it_true(
   prove agree(after_split(record, index, parent), later)
   prove has_every_fork(after_split(record, index, parent), later)
   prove are_nested(later)
-  prove are_related(later)
   prove every i, a in later {
     every j, b in later {
       every k, c in later { i == j or j == k or i == k or have_outsider(a, b, c) }
@@ -151,21 +150,8 @@ proof fn three_after_split(lines: [Lineage], index: Int, parent: Ancestor, i: In
     old_place(j, index, lines.size),
     old_place(k, index, lines.size),
   )
-  prove every elder: Ancestor {
-    later[i].has(elder) == (lines[x].has(elder) or (x == index and elder == parent))
-  }
 
-  prove every elder: Ancestor {
-    later[j].has(elder) == (lines[y].has(elder) or (y == index and elder == parent))
-  }
-
-  prove every elder: Ancestor {
-    later[k].has(elder) == (lines[z].has(elder) or (z == index and elder == parent))
-  }
-
-  prove later[i].has(parent) == (x == index)
-    and later[j].has(parent) == (y == index)
-    and later[k].has(parent) == (z == index)
+  // Either two of them are the new sisters, or the three had an outsider already.
   prove x == y or y == z or x == z or have_outsider(lines[x], lines[y], lines[z])
 }
 
@@ -182,14 +168,8 @@ pub proof fn a_death_keeps_it_true(
   later = after_death(record, index, nearest)
   survivors = history.without(index)
   prove agree(later, survivors)
-  prove are_nested(survivors)
-  prove are_related(survivors)
-  prove are_resolved(survivors)
-  prove every line in record { is_oldest_first(drop(line, nearest)) } by {
-    stays_in_order(line, nearest)
-  }
+  prove every line in record { is_oldest_first(drop(line, nearest)) }
 
-  prove every line in later { is_oldest_first(line) }
   prove every i in 0..later.size {
     every j in 0..later.size { has_fork(later, survivors, i, j) }
   } by {
@@ -213,9 +193,6 @@ proof fn two_after_death(
 
   if i == j { return }
   (x, y) = (old_place(i, index, record.size), old_place(j, index, record.size))
-  prove later[i] == drop(record[x], nearest) and later[j] == drop(record[y], nearest)
-  prove history.without(index)[i] == history[x] and history.without(index)[j] == history[y]
-  prove has_fork(record, history, x, y)
   if record[x].has(nearest) and record[y].has(nearest) {
     a_newer_ancestor_remains(record, history, index, nearest, x, y)
   }
@@ -231,12 +208,6 @@ proof fn still_shared(a: [Ancestor], b: [Ancestor], forgotten: Ancestor) {
       share_one_since(drop(a, forgotten), drop(b, forgotten), elder.split_in)
     }
   }
-}
-
-proof fn stays_in_order(line: [Ancestor], forgotten: Ancestor) {
-  require is_oldest_first(line)
-
-  claim is_oldest_first(drop(line, forgotten))
 }
 
 // The dead species was alone on its branch of its nearest ancestor, so two others that descend from
@@ -255,7 +226,6 @@ proof fn a_newer_ancestor_remains(
 
   claim share_one_since(record[i], record[j], nearest.split_in + 1)
 
-  prove every elder in record[dead] { elder.split_in <= nearest.split_in }
   prove history[i].has(nearest) and history[j].has(nearest) and history[dead].has(nearest)
   prove not are_closer(history[i], history[dead], history[j])
   prove not are_closer(history[j], history[dead], history[i])
@@ -277,16 +247,10 @@ pub proof fn no_family_is_lost(
     every k in 0..record.size { record[k].has(head) == history[k].has(elder) }
   }
 
-  prove share_one_since(record[i], record[j], elder.split_in)
-
+  // The stand-in is the oldest ancestor on record that isn't older than `elder`.
   head = record[i].first_where(other => other.split_in >= elder.split_in) else return
-  prove every other in record[i] {
-    other.split_in < elder.split_in or head.split_in <= other.split_in
-  }
 
-  prove record[i].has(head) and history[i].has(head)
   prove every k in 0..record.size { record[k].has(head) == history[k].has(elder) } by {
-    prove record[k].has(head) == history[k].has(head)
     prove nests_with(history[i], history[k]) and has_fork(record, history, i, k)
     prove every other in record[i] {
       history[i].has(other) and record[k].has(other) == history[k].has(other)
@@ -341,17 +305,6 @@ proof fn needed_after_split(
 
   spec later = after_split(record, index, parent)
   claim is_needed(later, i, elder)
-
-  x = old_place(i, index, record.size)
-  if elder == parent {
-    sister = if i == record.size { i - 1 } else { record.size }
-    prove part_at(later[i], later[sister], elder)
-  } else {
-    prove record[x].has(elder)
-    y = cousin(record, x, elder)
-    j = if y == index { record.size } else if y < index { y } else { y - 1 }
-    prove part_at(later[i], later[j], elder)
-  }
 }
 
 // Returns the position of a species on the other branch of this ancestor.
@@ -402,7 +355,6 @@ proof fn needed_after_death(
   first = cousin(record, x, elder)
   y = if first == index { cousin(record, index, nearest) } else { first }
   if first == index {
-    prove elder.split_in < nearest.split_in
     a_relative_parts_there_too(record[x], record[index], record[y], elder, nearest)
   }
 

@@ -198,10 +198,6 @@ fn lookalikes(fork: Fork, living: [Species], hidden: [Trait]) -> List<Lookalike>
 
     if hidden.has(kind) { continue }
     for form in 0..form_count {
-      invariant every alike in found {
-        not hidden.has(alike.feature.kind) and is_lookalike(alike, fork, living)
-      }
-
       invariant every done: Feature {
         Int(done.kind) > at
           or (done.kind == kind and done.form >= form)

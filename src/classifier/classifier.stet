@@ -108,14 +108,6 @@ fn closest_pair(groups: [Group]) -> (Size, Size) {
 
   var closest: (Size, Size) = (0, 1), best = likeness(groups[0], groups[1])
   for i in 0..groups.size {
-    invariant closest.0 < closest.1 < groups.size
-      and (best.matches, best.pairs) == score(groups, closest.0, closest.1)
-    invariant every x in 0..i {
-      every y in x + 1..groups.size { beats(groups, closest, x, y) }
-    }
-
-    invariant closest.0 < i or closest == (0, 1)
-
     for j in i + 1..groups.size {
       invariant closest.0 < closest.1 < groups.size
         and (best.matches, best.pairs) == score(groups, closest.0, closest.1)
@@ -190,7 +182,6 @@ pub fn classify(specimens: [Specimen]) -> Tree uses nothing {
         == specimens.count(member => member.name == name)
     }
 
-    invariant every group in groups { group.size > 0 }
     invariant if specimens.all_distinct(member => member.name) {
       are_apart(groups) and every fork in forks { fork.has_two_sides() }
     }
@@ -205,7 +196,6 @@ pub fn classify(specimens: [Specimen]) -> Tree uses nothing {
     prove is_next_join(earlier, (i, j), forks[forks.size - 1], groups)
   }
 
-  prove groups == [groups[0]]
   prove are_built_greedily([groups[0]], forks, specimens)
 
   Tree { leaves: names(groups[0]), forks }
