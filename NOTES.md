@@ -27,5 +27,7 @@
 - Every fork of the tree is a family, including the one of all beetles, which is always correct.
 - While paused, the classifier's tree is shown finished, and follows a hidden trait at once.
 - A beetle that dies while marching walks off as a gray ghost, but leaves the tree at once.
+- A dead species' name may go to a new one. Its ghost stays a ghost, and is never marked ✗.
+- The founder's forms date from generation 0. A form that's lost and regained has arisen again.
 - On a screen of under 22 rows the parade is left out, and a narrow one cuts off the right side.
 - Nothing is saved. Ctrl-C exits with 130.

@@ -48,29 +48,50 @@ larger beetles.
 Try pausing on a false family and hiding the trait that fooled the classifier. Does it do better?
 
 ## What's proved
-These hold for every call that returns. That nothing panics is only tested.
-- The classifier's tree depends only on which traits are hidden, and on an alphabetical list of the
-  living beetles' names and looks. The compiler also stops its folder from importing the ancestry.
-- A family is judged correct if, and only if, its members are exactly the living descendants of one
-  ancestor on record. That the record is the real history is only tested.
-- Hiding a trait, revealing the truth or choosing a family leaves the world and its clock as they
-  were, and each generation follows from the one before alone.
-- The mask that hides a trait makes all beetles alike in it, and leaves their other traits alone.
-- Every beetle that the classifier is given is in its tree exactly once.
-- The beetles never all die, and there are never more than ten species.
+These hold for every call that returns. They stop at the tree and the verdicts that the screen is
+given, so all drawing is only tested.
+
+**The classifier**
+- Its tree depends only on which traits are hidden, and on an alphabetical list of the living
+  beetles' names and visible traits. The compiler also stops its folder from importing the ancestry.
+- The tree has every living species exactly once, and no two of them share a name.
+- Each join is of the two groups that are most alike in their visible traits, and a tie goes to the
+  earliest pair.
+
+**The verdicts**
+- A proposed family is judged correct if, and only if, its members are exactly the living
+  descendants of one ancestor, out of all that ever lived. The program forgets some ancestors, so
+  this is proved against a full history that only the proofs keep.
+- A false family's lookalikes are exactly the visible forms that its two sides share, but came by in
+  different generations. Each is given just those generations. A hidden trait is never blamed.
+- Each generation changes the beetles' looks and their history by just the event in the chronicle.
+  A trait is dated to that generation if its form really changed, and otherwise keeps its date.
+
+**Evolution**
+- Each generation follows from the one before alone. Only the timer and the n key move the world or
+  its clock, and only the space bar pauses it, so hiding a trait does neither. This takes the
+  terminal library's word for which key was pressed and when the timer beat.
+- The beetles never all die, and a tick of the clock never panics, short of generation 2^63.
+- There are never more than ten species, nine recorded ancestors for each, 24 marchers or twelve
+  events in the chronicle.
 
 ## What's only tested
-- Verdicts and lookalikes agree with a plain model that remembers the whole history.
-- The most similar groups are joined first, by comparison with a plain model, and the classifier
-  gets its beetles through the mask.
-- The record of ancestors stays small in a long run, and no two species in it share a name.
-- The drawing and the keys, on screens of many sizes and in the built program.
+- The screen shows the proposed tree, each mark on its own fork, the true tree, and the lookalikes
+  with their dates.
+- A false family is told its real nearest ancestor, and which relatives it left out. A plain model
+  that remembers the whole history checks those, and the verdicts and lookalikes too.
+- Each key does its job, on screens of many sizes, and the built program runs on a terminal.
+- The order of the parade and the look of its ghosts, and that no species has the name of an
+  ancestor on record.
+- Nothing else panics. In the classifier, the verdicts and the drawing, an index or a lookup that the
+  compiler can't prove safe is checked at run time.
 
 ## The code
 | In src/ | What it has |
 |-|-|
 | anatomy/, classifier/ | What a beetle looks like, and the tree that's built from that |
 | ancestry, evolution, habitat, names | What really happens |
+| lineages | The proof that the record of ancestors stays true and small |
 | verdict, report, pedigree | The classifier's tree set against the truth |
 | app, parade | The toy's state |
 | screen/, view, main | The drawing, the keys and the terminal |
