@@ -324,3 +324,9 @@ test "the notes and the underlines tell of the lookalikes that were found, and n
   // Each of the three ways of wording it was tried.
   expect lookalike_counts.has(0) and lookalike_counts.has(1) and lookalike_counts.has(2)
 }
+
+test "two long labels side by side are both whole in the smallest parade" {
+  var visitor = Visitor(5, (80, 22))
+  screen = visitor.press(" rn")
+  expect screen.contains("Bombator ✗ spade ") and screen.contains(" Silphula ✗ spade")
+}
