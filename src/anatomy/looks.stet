@@ -5,6 +5,7 @@ pub type Trait = horns | spots | legs | body | shell | feelers
 
 pub const trait_count = 6
 pub const form_count = 5
+pub const max_word_length = 5
 
 // A row of one of the tables below.
 pub type Form = Int where 0 <= it < form_count
@@ -89,10 +90,11 @@ pub fn Feature.phrase(self) -> Text { @kind.words(@form).1 }
 // A living beetle as a collector finds it, with a label and no history.
 pub data Specimen { name: Text, looks: Looks }
 
-test "every form of every trait has a word of its own" {
+test "every form of every trait has a short word of its own" {
   words =
     Trait.all.flat_map(kind => List.filled_by(form_count, form => Feature { kind, form }.word()))
   expect Set.of(words).size == trait_count * form_count
+  expect words.all(word => word.size <= max_word_length)
 }
 
 test "each trait is read from its own place" {

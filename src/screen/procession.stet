@@ -1,6 +1,8 @@
 // Draws the parade, with a label under each beetle.
 import math { tau }
 import extra/tui { Frame, Run }
+import /src/anatomy/looks
+import /src/names
 import /src/parade { Marcher, Parade, ticks_per_marcher }
 import /src/report { Report }
 import ./palette
@@ -8,12 +10,13 @@ import ./portrait { Inks }
 
 const strides_per_marcher = 5.0
 const generations_as_new = 2
+const widest_label = names.max_length + " ✗ ".char_count() + looks.max_word_length
 const ghost_inks = Inks { shell: palette.faint, limbs: palette.faint }
 
 pub fn draw(edit frame: Frame, shown: Parade, generation: Int, findings: Report?) {
   portrait_rows = Size.of(frame.rows - 1) else return
   width = portrait.width(portrait_rows)
-  spacing = max(width + 1, frame.columns.ceil_div(parade.length - 1))
+  spacing = max(max(width, widest_label) + 1, frame.columns.ceil_div(parade.length - 1))
   for at, marcher in shown.marchers {
     column = (at - 1) * spacing + shown.ticks * spacing / ticks_per_marcher
     if column >= frame.columns { break }
