@@ -330,3 +330,10 @@ test "two long labels side by side are both whole in the smallest parade" {
   screen = visitor.press(" rn")
   expect screen.contains("Bombator ✗ spade ") and screen.contains(" Silphula ✗ spade")
 }
+
+test "a lookalike's third date is whole at 80 by 24, two hours into a run" {
+  var visitor = Visitor(2)
+  while visitor.state.world.generation < 1424 { visitor.state.step() }
+  screen = visitor.press(" r{right_arrow}")
+  expect screen.contains("Lookalike: an azure shell") and screen.contains("1352, 1404 and 1417")
+}
