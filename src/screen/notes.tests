@@ -1,0 +1,89 @@
+import /src/anatomy/looks { Feature, Trait, form_count }
+import /src/ancestry { Ancestor, Offspring }
+import /src/evolution { max_species }
+import /src/habitat { Habitat }
+import /src/names
+import /src/report { FalseFamily }
+import /src/verdict { Mistake }
+
+// What's left for the notes at 80 by 24.
+const width = 78
+const height = 3
+
+// The last of these comes after a year and a half of marching.
+const generations: List<Int> = [30, 300, 3000, 30_000, 300_000, 9_999_000]
+
+const features: List<Feature> =
+  Trait.all.flat_map(kind => List.filled_by(form_count, form => Feature { kind, form }))
+
+fn longest_names(initial: Str, count: Size) -> List<Text> {
+  List.filled_by(count, at => "{initial}{at}".pad_end(names.max_length, 'a'))
+}
+
+// Returns the notes on a false family with these lookalikes, and names that are as long as can be.
+fn notes_on(members: Size, lookalikes: List<Lookalike>) -> List<Text> {
+  mistake = Mistake {
+    nearest: Ancestor { name: longest_names("N", 1)[0], split_in: 1 },
+    left_out: longest_names("L", max_species - members),
+    lookalikes,
+  }
+
+  family = FalseFamily { fork: 0, members: longest_names("M", members), mistake }
+  findings = Report { verdicts: [:mistaken(mistake)], false_families: [family], focus: 0 }
+  var session = ui.Session.new((width, height))
+  frame = session.render((edit provider) => with ui.View = edit provider {
+    inquest(findings, width, height)
+  })
+
+  frame.text().lines().map(line => "{line.trim_end()}")
+}
+
+// The line ends with all of these items, or with the first few and a count of the rest.
+fn tells_of(line: Str, items: [Text]) -> Bool {
+  if items is [only] { return line.ends_with(" {only}") }
+  any listed in 1..items.size {
+    start = items[..listed].join(", ")
+    line.ends_with(" {start} and {items.size - listed} more")
+      or (listed == items.size - 1 and line.ends_with(" {start} and {items[listed]}"))
+  }
+}
+
+test "a lookalike's dates are whole or counted, however long the run" {
+  first = each(generations)
+  for feature in features {
+    for count in 2..max_species {
+      arose_in = List.filled_by(count, at => first + 7 * at)
+      line = notes_on(count, [Lookalike { feature, bearers: [], arose_in }])[2]
+      expect line.contains(feature.phrase()) and tells_of(line, arose_in.map(date => "{date}"))
+    }
+  }
+}
+
+test "a false family's members, relatives and lookalikes are whole or counted" {
+  count = each(2..max_species)
+  found = features.sorted_by(feature => -feature.phrase().size)[..count]
+  lines =
+    notes_on(count, found.map(feature => Lookalike { feature, bearers: [], arose_in: [1, 2] }))
+  expect tells_of(lines[0], longest_names("M", count))
+  expect tells_of(lines[1], longest_names("L", max_species - count))
+  expect tells_of(lines[2], found.map(feature => feature.phrase()))
+}
+
+test "each event of the chronicle fits on its line, however long the run" {
+  [parent, one, other] = longest_names("S", 3) else panic("there are three")
+  var events = List<Event>()
+  for home in Habitat.all {
+    events.push(:died(parent, home))
+    for novelty in features { events.push(:changed(parent, novelty, home)) }
+  }
+
+  for a in features {
+    for b in features.filter(feature => feature.kind != a.kind) {
+      stayer = Offspring { name: one, home: :pond, novelty: a }
+      events.push(:split(parent, stayer, Offspring { name: other, home: :caves, novelty: b }))
+    }
+  }
+
+  generation = generations[generations.size - 1]
+  expect events.all(event => "{generation} {describe(event)}".char_count() <= width)
+}
