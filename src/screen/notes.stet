@@ -50,23 +50,31 @@ pub fn inquest(findings: Report, columns: Size, rows: Size) {
     phrases = mistake.lookalikes.map(alike => alike.feature.phrase())
     ui.label(with_list("  Lookalikes that arose separately: ", phrases, columns))
   } else {
-    for alike in mistake.lookalikes { lookalike_line(alike) }
+    for alike in mistake.lookalikes { lookalike_line(alike, columns) }
   }
 }
 
-fn lookalike_line(alike: Lookalike) {
-  dates = prose_list(alike.arose_in.map(generation => "{generation}"))
+fn lookalike_line(alike: Lookalike, columns: Size) {
+  (lead, phrase) = ("  Lookalike: ", alike.feature.phrase())
   runs: List<Run> = [
-    Run { text: "  Lookalike: " },
-    Run { text: alike.feature.phrase(), style: palette.accused_lookalike },
-    Run { text: " arose separately in generations {dates}" },
+    Run { text: lead },
+    Run { text: phrase, style: palette.accused_lookalike },
+    Run { text: how_it_arose(alike.arose_in, columns - lead.size - phrase.size) },
   ]
 
   ui.styled_text(runs, wraps: false)
 }
 
+// Dates get longer as a run goes on, and the wording gives way before they do.
+fn how_it_arose(generations: [Int], columns: Int) -> Text {
+  dates = generations.map(generation => "{generation}")
+  in_full = " arose separately in generations {prose_list(dates)}"
+  if in_full.size <= columns { return in_full }
+  with_list(" arose in generations ", dates, columns)
+}
+
 // Ends a line with as many of the items as fit, and a count of the rest.
-fn with_list(start: Str, items: [Text], columns: Size) -> Text {
+fn with_list(start: Str, items: [Text], columns: Int) -> Text {
   var line = "{start}{prose_list(items)}"
   for shown in reverse 1..items.size {
     if line.char_count() <= columns { break }
