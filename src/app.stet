@@ -101,6 +101,11 @@ pub fn App.findings(self) -> Report? {
     }
   }
 
+  // No family has the focus just when all are correct, which is what the screen then says.
+  claim if result is some(found) {
+    (found.focused() is none) == every judged in found.verdicts { judged is :correct(_) }
+  }
+
   // A trait that the classifier couldn't see is never blamed for fooling it.
   claim if result is some(found) {
     every family in found.false_families {

@@ -63,3 +63,23 @@ fn App.families_blaming(self, kind: Trait) -> Int {
   found = @findings() else panic("the truth is revealed")
   found.false_families.count(family => family.members.any(name => family.blames(name, kind)))
 }
+
+test "a false family keeps the focus while it lasts, and then another takes it" {
+  var app = App(4), kept = 0, passed_on = 0
+  app.toggle_reveal()
+  for _ in 0..40 {
+    app.move_focus(-1)
+    chosen = app.chosen_family
+    app.step()
+    found = app.findings() else panic("the truth is revealed")
+    if found.false_families.any(family => family.members == chosen) {
+      expect found.focused()?.members == chosen
+      kept += 1
+    } else if found.false_families.size > 0 {
+      expect found.focused() == found.false_families[0]
+      passed_on += 1
+    }
+  }
+
+  expect kept > 0 and passed_on > 0
+}

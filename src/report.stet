@@ -39,6 +39,7 @@ spec fn FalseFamily.is_from(self, proposal: Tree, verdicts: [Verdict]) -> Bool {
 // The focus goes to the false family whose members are `wanted`, or else to the first.
 pub fn Report.new(proposal: Tree, living: [Species], hidden: [Trait], wanted: [Text]) -> Report {
   claim result.is_fair(proposal, living, hidden)
+  claim result.false_families.is_empty() or result.focus < result.false_families.size
 
   verdicts = proposal.forks.map(fork => verdict.judge(fork, living, hidden))
   var false_families = List<FalseFamily>()
