@@ -30,6 +30,10 @@ pub type App {
     identical(@world, old @world) and @ticks == old @ticks
   }
 
+  // A trait stays hidden, and the truth concealed, until the user says otherwise.
+  claim every method except [toggle_hidden] { @hidden == old @hidden }
+  claim every method except [toggle_reveal] { @is_revealed == old @is_revealed }
+
 pub fn App.new(seed: Int) -> App {
   world = World(seed)
   App { parade: Parade(world.population), world }
@@ -65,6 +69,17 @@ fn App.next_generation(edit self) {
   @parade.refresh(@world.population)
   @ticks = 0
   @sorting_ticks = 0
+}
+
+// The world and its clock are just what a tick, a step, both or neither would have left.
+pub spec fn App.has_moved_on(self, earlier: App, has_ticked: Bool, has_stepped: Bool) -> Bool {
+  ticks = earlier.ticks + Int(has_ticked and not earlier.is_paused)
+  world = if ticks == ticks_per_generation { earlier.world.next() } else { earlier.world }
+  if has_stepped {
+    identical(@world, world.next()) and @ticks == 0
+  } else {
+    identical(@world, world) and @ticks == ticks % ticks_per_generation
+  }
 }
 
 pub fn App.toggle_pause(edit self) { @is_paused = not @is_paused }

@@ -21,9 +21,7 @@ pub fn show(edit state: App) {
   claim App.tick.calls.size <= 1 and App.step.calls.size <= 1
   claim (old state.is_paused) or ui.every("tick", tick_time) called
   claim before App.step(_) { last ui.is_pressed(key) returned true and key is :char('n') }
-  claim App.tick called
-    or App.step called
-    or (identical(state.world, old state.world) and state.ticks == old state.ticks)
+  claim state.has_moved_on(old state, App.tick called, App.step called)
 
   // Only the space bar stops or starts it.
   claim before App.toggle_pause(_) { last ui.is_pressed(key) returned true and key is :char(' ') }
