@@ -220,8 +220,8 @@ test "a ghost stays a ghost when a new species is given its name" {
   expect screen.contains("Noctites (") and screen.contains("Noctites †")
 }
 
-// Follows a branch of the classifier's tree to the right, as a reader's eye would, and returns the
-// names that it leads to. It notes the mark on each fork that it passes.
+// Follows a branch of a tree to the right, as a reader's eye would, and returns the names that it
+// leads to. It notes the mark on each fork that it passes.
 fn read_branch(
   rows: [List<Char>],
   row: Size,
@@ -231,33 +231,55 @@ fn read_branch(
   var column = start
   while rows[row][column] == '─' { column += 1 }
   if rows[row][column] == ' ' {
-    rest = rows[row][column + 1..].map(glyph => "{glyph}").join("")
-    return [rest.cut(' ').0]
+    rest = rows[row][column..].map(glyph => "{glyph}").join("")
+    return [rest.trim_start().cut(' ').0]
   }
 
+  // In a tight tree, a fork can be level with its upper arm.
   var top = row, bottom = row
-  while rows[top][column] != '╭' { top -= 1 }
+  while rows[top - 1][column] is '│' | '╭' { top -= 1 }
   while rows[bottom][column] != '╰' { bottom += 1 }
   upper = read_branch(rows, top, column + 1, edit marks)
   members = upper + read_branch(rows, bottom, column + 1, edit marks)
-  marks[members] = rows[row][column]
+  marks[members] = if rows[row][column] == '┬' { '┤' } else { rows[row][column] }
   members
 }
 
-// Returns each family that's drawn on a roomy screen, with the glyph at its fork.
-fn drawn_families(screen: Str) -> Map<List<Text>, Char> {
+// Returns the rows below the cabinet's top edge, all of one width.
+fn cabinet_rows(screen: Str) -> List<List<Char>> {
   lines = screen.lines()
   heading = lines.find_where(line => line.contains("The classifier")) else panic("it's shown")
-  rows = lines[heading..heading + cabinet.height(2)].map(line => line.char_list())
-  first_forks = rows.map(row => row.find_where(glyph => glyph is '┤' | '✓' | '✗') else 999)
+  height = cabinet.height(if lines.size > roomy_rows { 2 } else { 1 })
+  lines[heading + 1..heading + height].map(line => line.pad_end(200).char_list())
+}
+
+// Returns each family of the leftmost tree, with the glyph at its fork.
+fn read_tree(rows: [List<Char>]) -> Map<List<Text>, Char> {
+  first_forks = rows.map(row => row.find_where(glyph => glyph is '┤' | '┬' | '✓' | '✗') else 999)
   root = first_forks.find_min_by(column => column) else panic("it has rows")
   var marks = Map<List<Text>, Char>()
   _ = read_branch(rows, root, first_forks[root], edit marks)
   marks
 }
 
+fn drawn_families(screen: Str) -> Map<List<Text>, Char> { read_tree(cabinet_rows(screen)) }
+
+// Reads the true tree in a mirror, which spells its names backward.
+fn drawn_true_families(screen: Str) -> List<List<Text>> {
+  mirror = cabinet_rows(screen).map(row => row.reversed().map(glyph => match glyph {
+    '╮' => '╭'
+    '╯' => '╰'
+    '├' => '┤'
+    else => glyph
+  }))
+
+  read_tree(mirror).keys().map(family => {
+    family.map(name => name.char_list().reversed().map(glyph => "{glyph}").join(""))
+  })
+}
+
 test "the screen shows the proposed tree, and revealing only puts each verdict on its own fork" {
-  var visitor = Visitor(each(2, 4, 5), (100, 38))
+  var visitor = Visitor(each(2, 4, 5), each((100, 38), (80, 24)))
   _ = visitor.press(" ")
   for key in "n1n1n2n3n2n4n5n6n3n".chars {
     concealed = drawn_families(visitor.press("{key}"))
@@ -271,6 +293,20 @@ test "the screen shows the proposed tree, and revealing only puts each verdict o
     }
 
     _ = visitor.press("r")
+  }
+}
+
+test "the true tree's forks are just the living descendants of each ancestor" {
+  var visitor = Visitor(each(2, 4), each((100, 38), (80, 24)))
+  _ = visitor.press(" r")
+  for key in "n1n2n3n4n5n6".chars {
+    drawn = drawn_true_families(visitor.press("{key}"))
+    living = visitor.state.world.population.living
+    families = living.flat_map(species => copy species.lineage).map(elder => {
+      living.filter(species => species.lineage.has(elder)).map(species => species.name).sorted()
+    })
+
+    expect Set.of(drawn.map(family => family.sorted())) == Set.of(families)
   }
 }
 
