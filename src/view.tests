@@ -373,3 +373,20 @@ test "a lookalike's third date is whole at 80 by 24, two hours into a run" {
   screen = visitor.press(" r{right_arrow}")
   expect screen.contains("Lookalike: an azure shell") and screen.contains("1352, 1404 and 1417")
 }
+
+test "a thread is level just where the two trees have the same name" {
+  var visitor = Visitor(5, (100, 17)), level = 0, slanted = 0
+  _ = visitor.press(" r")
+  for _ in 0..10 {
+    for line in visitor.press("n").lines().filter(row => row.contains("─ ")) {
+      // A row's words are a name, six traits and the name in the true tree.
+      [name, _, _, _, _, _, _, true_name] =
+        line.words().filter(word => word[0].is_letter()) else continue
+      is_level = engraving(line).count(glyph => Int(glyph) & Int('⠤') == Int('⠤')) == 8
+      expect is_level == (name == true_name)
+      if is_level { level += 1 } else { slanted += 1 }
+    }
+  }
+
+  expect level > 0 and slanted > 0
+}

@@ -87,3 +87,12 @@ test "each event of the chronicle fits on its line, however long the run" {
   generation = generations[generations.size - 1]
   expect events.all(event => "{generation} {describe(event)}".char_count() <= width)
 }
+
+test "the chronicle gives each daughter her own novelty, and credits a home only if it favors one" {
+  (oars, stag) = (Feature { kind: :legs, form: 3 }, Feature { kind: :horns, form: 3 })
+  stayer = Offspring { name: "Ann", home: :pond, novelty: oars }
+  wanderer = Offspring { name: "Bea", home: :caves, novelty: stag }
+  expect describe(:split("Eve", stayer, wanderer)) == "Eve → Ann (oar legs) + Bea (stag horns)"
+  expect describe(:changed("Ann", oars, :pond)) == "Ann evolves oar legs, to suit life in the pond"
+  expect describe(:changed("Ann", stag, :pond)) == "Ann evolves stag horns"
+}

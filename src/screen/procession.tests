@@ -1,4 +1,6 @@
 import /src/app { App }
+import /src/classifier/tree { Fork, Tree }
+import /src/samples { cousins }
 
 // Returns the words under the beetles, from left to right.
 fn label_words(frame: Frame) -> List<Text> {
@@ -39,4 +41,12 @@ test "each beetle has its own label, whole and apart, in a parade of any size" (
     expect " {due} ".contains(" {words[1..words.size - 1].join(" ")} ")
     expect words.count(word => word[0] is 'A'..='Z') >= frame.columns / (4 * rows) - 1
   }
+}
+
+test "a ghost isn't accused along with a living beetle of the same name" {
+  living = cousins().living
+  mismatch = Tree { leaves: ["Ann", "Bea"], forks: [Fork { upper: ["Ann"], lower: ["Bea"] }] }
+  findings = Report(mismatch, living, [], [])
+  expect accusation(Marcher { species: living[0] }, findings)?.text == " ✗"
+  expect accusation(Marcher { species: living[0], is_ghost: true }, findings) is none
 }
