@@ -8,8 +8,8 @@ the most similar. Sometimes it's fooled by strangers that grew alike.
     tmp/main              # a new world
     tmp/main --seed 5     # the same history every time
 
-It needs a UTF-8 terminal whose font has braille. 80 by 24 shows everything, and a larger one gets
-larger beetles.
+It needs a UTF-8 terminal whose font has braille. 80 by 24 shows the parade and both trees. A larger
+one gets larger beetles, threads between the trees, and room to date more than one lookalike.
 
 ```text
  THE ENDLESS BEETLE CABINET  paused                   generation 32 · 7 species
@@ -62,6 +62,7 @@ given, so all drawing is only tested.
 - A proposed family is judged correct if, and only if, its members are exactly the living
   descendants of one ancestor, out of all that ever lived. The program forgets some ancestors, so
   this is proved against a full history that only the proofs keep.
+- Whenever a family is false, one is picked for the screen to explain.
 - A false family's lookalikes are exactly the visible forms that its two sides share, but came by in
   different generations. Each is given just those generations. A hidden trait is never blamed.
 - Each generation changes the beetles' looks and their history by just the event in the chronicle.
@@ -71,16 +72,18 @@ given, so all drawing is only tested.
 - Each generation follows from the one before alone. Only the timer and the n key move the world or
   its clock, and only the space bar pauses it, so hiding a trait does neither. This takes the
   terminal library's word for which key was pressed and when the timer beat.
+- A new generation changes neither which traits are hidden nor whether the truth is revealed.
 - The beetles never all die, and a tick of the clock never panics, short of generation 2^63.
 - There are never more than ten species, nine recorded ancestors for each, 24 marchers or twelve
   events in the chronicle.
 
 ## What's only tested
 - The screen shows the proposed tree, each mark on its own fork, the true tree, and the lookalikes
-  with their dates.
+  with their dates. At 80 by 24 no note is cut short, and no beetle's label covers another's.
 - A false family is told its real nearest ancestor, and which relatives it left out. A plain model
   that remembers the whole history checks those, and the verdicts and lookalikes too.
-- Each key does its job, on screens of many sizes, and the built program runs on a terminal.
+- Each key does its job, screens of many sizes can be drawn, and the built program runs on a
+  terminal.
 - The order of the parade and the look of its ghosts, and that no species has the name of an
   ancestor on record.
 - Nothing else panics. In the classifier, the verdicts and the drawing, an index or a lookup that the
