@@ -1,43 +1,60 @@
 # Notes
 
 ## Open questions
-- The spec doesn't say what makes a trait a "lookalike". Here it's a form that arose separately on
-  the two sides of a false family, in a trait that the classifier could see. A family can also be
-  false with no lookalike, as when a true relative has changed, and then the screen says so.
-  - That's about one false family in five. A quarter of those contain a smaller false family that
-    has a lookalike. Should they be blamed on it too?
-  - A lookalike needn't be what tipped the join: about one family in five that has any is still
-    proposed once they're all hidden. Should only those that made a difference be named?
-- At 80 by 24 the notes have one row for lookalikes. So about half of all false families get a list
-  with no dates, and for one in six it ends in "and 2 more" or the like, though the table highlights
-  them all. Is that enough, or should the parade give up rows, or a key page through them?
+None.
 
 ## Rules that must always hold
-1. The classifier never sees the true ancestry: its tree comes from the living beetles alone.
+1. The classifier never sees the true ancestry: its tree comes from the living beetles alone. In the
+   past, those are the beetles then living.
 2. A family is marked correct only when its members are exactly the living descendants of one
-   ancestor, and every such family is marked correct.
-3. Hiding a trait never changes how the beetles evolve.
+   ancestor, and every such family is marked correct. In the past, it's judged among those then
+   living.
+3. Hiding a trait, travelling and picking never change how the beetles evolve.
 4. A hidden trait has no say in the classifier's tree.
 5. The tree has every living species exactly once, and always joins the most similar groups first.
 6. A trait is called a lookalike only if it really arose twice.
 7. The parade never ends: the beetles never all die, and a long run doesn't fill the memory.
+8. A generation is the same however it's reached, and a seed keeps its history from one version of
+   the program to the next.
+9. The pick and its card are always true to the real ancestry. A namesake is a stranger.
 
 ## Other rules that a user would notice
-- The parade opens at generation 30 of one founder's descendants, and keeps 7 to 10 species.
+- The parade opens at generation 30 of one founder's descendants, and from generation 6 on has 7 to
+  10 species.
 - A generation lasts about five seconds, and in each, one species splits, changes a trait or dies.
 - A species that splits becomes an ancestor. Each of its two daughters has a new name and one new
   trait, and one moves to a new home.
 - Each home favors three forms. The classifier isn't told a beetle's home.
 - Two groups are as alike as their average pair of beetles, with every visible trait counting the
   same. Ties go by the alphabet, and names are random.
-- Any number of traits can be hidden, even all six. The parade still shows them.
+- Any number of traits can be hidden, even all six. The parade and the card still show them.
 - Every fork of the tree is a family, including the one of all beetles, which is always correct.
+  Generation 0 has only the founder, and says that there are no families yet.
+- A lookalike is a form that arose separately on the two sides of a false family, in a trait that the
+  classifier could see. It needn't be what tipped the join. A family can be false with no lookalike,
+  and then the screen says so.
 - While paused, the classifier's tree is shown finished, and follows a hidden trait at once.
 - A beetle that splits while marching turns into the daughter that stays at home.
 - A beetle that dies while marching walks off as a gray ghost, but leaves the tree at once.
 - A dead species' name may go to a new one. Its ghost stays a ghost, and is never marked ✗.
 - The founder's forms date from generation 0. A form that's lost and regained has arisen again.
-- A list in the notes that's too long for its line ends with a count of the rest.
-- On a screen of under 22 rows the parade is left out. Under 17 the notes are cut, and under 14 the
-  last species can be too, with no warning. A narrow screen cuts off the right side.
-- Nothing is saved. Ctrl-C exits with 130.
+- The record holds the furthest generation reached and the 1,000 before it, back to generation 0 at
+  most. Until the furthest is reached again, the title reads like "generation 27 of 42".
+- b and g pause, even if they're refused or canceled. A refusal takes the place of the line of keys,
+  until the next key.
+- After b or g moves, the generation has its full five seconds, and the parade has only its living
+  species. Going to the generation that's shown changes nothing. Hidden traits and the reveal stay.
+- While g asks, only digits, Backspace, Enter, Esc and Ctrl-C act. Enter alone goes to the furthest.
+- ↓ starts at the table's top row and ↑ at its bottom, and both go round. Picking never pauses, and
+  hiding a trait keeps the same species picked.
+- Back past a birth, the pick passes to the parent. Forward through a split, it passes to the
+  daughter that is, or leads to, the species last picked by arrow, or else to the one that stays at
+  home. A jump acts as its steps would. A pick that has died out is dropped, even if you go back.
+- The card gives a birth, a parent and where each form arose only while the truth is revealed. Those
+  may be older than the record, and a name there is that of the species that had it then.
+- At 80 by 24, each key is named on the screen whenever it does something.
+- The notes take the table's spare rows before they drop a date or cut a list. A list that still
+  doesn't fit ends with a count of the rest. There's no paging.
+- On a screen of under 22 rows the parade and the card are left out. Under 17 the notes can be cut,
+  and under 14 the last species can be too, with no warning. A narrow screen cuts off the right side.
+- Nothing is saved. Quitting by q prints "seed N". Ctrl-C prints nothing, and exits with 130.
