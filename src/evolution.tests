@@ -49,3 +49,25 @@ test "the chronicle tells what happened" (seed: Int) {
 fn differences(a: looks.Specimen, b: looks.Specimen) -> Int {
   Trait.all.count(kind => a.looks.form(kind) != b.looks.form(kind))
 }
+
+// Returns each species' name and forms in generation 2000. Any change to the draws before then
+// would show here.
+fn late_census(seed: Int) -> Text {
+  var world = World.founded(seed)
+  for _ in 0..2000 { world = world.next() }
+  world.population.living
+    .map(species => species.name + " " + species.looks.forms.map(form => "{form}").join(""))
+    .join(" ")
+}
+
+test "each seed keeps the history that it has always had" {
+  expect late_census(5)
+    == "Vespurus 102301 Elataria 104320 Nocturus 310332 Lampodes 112332 Clerodes 333012 "
+      + "Acrator 330032 Ptinodes 041101 Lampana 001301"
+  expect late_census(-7)
+    == "Gemmomus 442301 Glomodes 402101 Glomax 041012 Chrysomus 301012 Chrysella 223013 "
+      + "Quisana 220412 Xylurus 224212 Lucola 123322 Quisosa 423332"
+  expect late_census(1)
+    == "Vespomus 423242 Zabrion 422243 Pimurus 024400 Dynyx 240042 Melaria 330042 "
+      + "Calurus 222112 Troxator 222144"
+}
