@@ -3,6 +3,7 @@ import ./anatomy/looks { Trait }
 import ./classifier/classifier
 import ./classifier/tree { Tree }
 import ./evolution { World }
+import ./fossils { Record }
 import ./parade { Parade }
 import ./report { Report }
 import ./verdict
@@ -10,7 +11,12 @@ import ./verdict
 pub const ticks_per_generation = 64
 const ticks_per_join = 4
 
+// The parade opens after this many generations, so that there's already a tree to puzzle over.
+const prehistory = 30
+
 pub type App {
+  pub readonly record: Record,
+  // The generation that's shown.
   pub readonly world: World,
   // How far the present generation has run.
   pub readonly ticks: Size = 0,
@@ -23,6 +29,14 @@ pub type App {
   // How long the classifier has been working on its present tree.
   sorting_ticks: Size = 0,
 }
+  // A generation is the same however it was reached.
+  claim @record.has(@world.generation)
+  claim fossils.is_from(@world, @record.seed, @world.generation)
+  claim every method { @record.seed == old @record.seed }
+  claim every method {
+    @record.furthest() == max((old @record).furthest(), @world.generation)
+  }
+
   // The next generation is never overdue.
   claim @sorting_ticks <= @ticks < ticks_per_generation
   // Only time moves evolution along. Hiding a trait can't touch it, or even delay it.
@@ -35,8 +49,12 @@ pub type App {
   claim every method except [toggle_reveal] { @is_revealed == old @is_revealed }
 
 pub fn App.new(seed: Int) -> App {
-  world = World(seed)
-  App { parade: Parade(world.population), world }
+  claim result.record.seed == seed
+
+  var record = Record(seed)
+  for _ in 0..prehistory { record.extend() }
+  world = record.world_in(prehistory)
+  App { parade: Parade(world.population), world, record }
 }
 
 pub fn App.tick(edit self) {
@@ -65,7 +83,8 @@ pub fn App.step(edit self) {
 fn App.next_generation(edit self) {
   claim identical(@world, (old @world).next()) and @ticks == 0
 
-  @world = @world.next()
+  if @world.generation == @record.furthest() { @record.extend() }
+  @world = @record.world_in(@world.generation + 1)
   @parade.refresh(@world.population)
   @ticks = 0
   @sorting_ticks = 0

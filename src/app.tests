@@ -1,3 +1,5 @@
+import ./samples
+
 test "a generation passes on time, unless the parade is paused" {
   var app = App(1)
   for _ in 1..ticks_per_generation { app.tick() }
@@ -82,4 +84,13 @@ test "a false family keeps the focus while it lasts, and then another takes it" 
   }
 
   expect kept > 0 and passed_on > 0
+}
+
+test "the record opens with the generations before the parade, and grows as it goes on" {
+  var app = App(5)
+  expect (app.record.start(), app.record.furthest()) == (0, 30)
+  app.step()
+  for _ in 0..ticks_per_generation { app.tick() }
+  expect app.record.furthest() == 32
+  expect app.world.population.living == samples.opening(5).next().next().population.living
 }

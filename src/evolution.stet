@@ -17,8 +17,6 @@ const chance_of_adapting = 0.35
 const rivals_for_fate = 5
 const rivals_for_novelty = 4
 
-// The parade opens after this many generations, so that there's already a tree to puzzle over.
-const prehistory = 30
 const chronicle_size = 12
 
 pub type Event =
@@ -72,12 +70,6 @@ pub fn World.founded(seed: Int) -> World {
   name = names.invent(edit rng, [])
   founder = Species { name, looks: Looks { forms }, home: pick(edit rng, Habitat.all) }
   World { population: Population(founder), rng }
-}
-
-pub fn World.new(seed: Int) -> World {
-  var world = World.founded(seed)
-  for _ in 0..prehistory { world = world.next() }
-  world
 }
 
 // Returns the world one generation later.

@@ -1,10 +1,12 @@
+import ./samples { opening }
+
 test "a seed always gives the same world, and another seed another" {
-  expect World(1).population.living == World(1).population.living
-  expect World(1).population.living != World(2).population.living
+  expect opening(1).population.living == opening(1).population.living
+  expect opening(1).population.living != opening(2).population.living
 }
 
 test "a long run stays lively, and its record stays small" {
-  var world = World(each(1, -7)), splits = 0, changes = 0, deaths = 0
+  var world = opening(each(1, -7)), splits = 0, changes = 0, deaths = 0
   for _ in 0..1000 {
     world = world.next()
     match world.chronicle[chronicle_size - 1].event {
@@ -25,7 +27,7 @@ test "a long run stays lively, and its record stays small" {
 }
 
 test "the chronicle tells what happened" (seed: Int) {
-  before = World(seed)
+  before = opening(seed)
   after = before.next()
   (earlier, later) = (before.population.specimens(), after.population.specimens())
   gone = earlier.filter(specimen => not later.has(specimen))

@@ -1,5 +1,4 @@
-import ./evolution { World }
-import ./samples { cousins }
+import ./samples { cousins, opening }
 import ./verdict
 
 test "branches turn to follow the order, but sisters stay together" {
@@ -8,7 +7,7 @@ test "branches turn to follow the order, but sisters stay together" {
 }
 
 test "the true tree has every species, and only correct families" (seed: Int) {
-  population = World(seed).population
+  population = opening(seed).population
   order = population.specimens().map(specimen => specimen.name)
   truth = true_tree(population, order)
   expect truth.leaves.sorted() == order and truth.forks.size == order.size - 1

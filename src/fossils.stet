@@ -1,0 +1,53 @@
+// The fossil record: the furthest generation reached, and those just before it.
+import ./evolution { World }
+
+// How many generations are kept before the furthest.
+const depth = 1000
+
+// The oldest world comes first. They're frozen because the screen copies its state at each event.
+pub type Record { pub readonly seed: Int, worlds: List<Frozen<World>> }
+  // It's always full, back to generation 0 at most, and never fuller.
+  claim @worlds.last() is some(last) and @worlds.size == min(last.generation, 1000) + 1
+  claim every at, world in @worlds { world.generation == @worlds[0].generation + at }
+  claim every world in @worlds { is_from(world.value, @seed, world.generation) }
+
+// This is the world that the seed gives after so many generations, if it's simply left to run.
+pub spec fn is_from(world: World, seed: Int, generations: Int) -> Bool {
+  if generations <= 0 { return identical(world, World.founded(seed)) }
+  any earlier: World {
+    is_from(earlier, seed, generations - 1) and identical(world, earlier.next())
+  }
+}
+
+// Returns a record of generation 0 alone.
+pub fn Record.new(seed: Int) -> Record {
+  claim result.seed == seed and result.furthest() == 0
+
+  Record { seed, worlds: [Frozen.of(World.founded(seed))] }
+}
+
+pub fn Record.start(self) -> Int {
+  claim result == max(@furthest() - 1000, 0)
+
+  @worlds[0].generation
+}
+
+pub fn Record.furthest(self) -> Int { @worlds[@worlds.size - 1].generation }
+pub fn Record.has(self, generation: Int) -> Bool { @start() <= generation <= @furthest() }
+
+pub fn Record.world_in(self, generation: Int) -> read World {
+  require @has(generation)
+
+  claim result.generation == generation and is_from(result, @seed, generation)
+
+  @worlds[generation - @start()].value
+}
+
+// Reaches one generation further, and forgets the oldest if it has to.
+pub fn Record.extend(edit self) {
+  claim @seed == old @seed and @furthest() == (old self).furthest() + 1
+
+  next = @world_in(@furthest()).next()
+  @worlds.push(Frozen.of(next))
+  if @worlds.size > depth + 1 { _ = @worlds.remove(0) }
+}
