@@ -14,6 +14,9 @@ const ticks_per_join = 4
 // The parade opens after this many generations, so that there's already a tree to puzzle over.
 const prehistory = 30
 
+// Why a journey wasn't made.
+pub type Refusal = at_the_start
+
 pub type App {
   pub readonly record: Record,
   // The generation that's shown.
@@ -24,6 +27,7 @@ pub type App {
   pub readonly is_paused: Bool = false,
   pub readonly hidden: List<Trait> = [],
   pub readonly is_revealed: Bool = false,
+  pub readonly refusal: Refusal? = none,
   // The members of the false family that the user last chose to look at.
   chosen_family: List<Text> = [],
   // How long the classifier has been working on its present tree.
@@ -39,8 +43,8 @@ pub type App {
 
   // The next generation is never overdue.
   claim @sorting_ticks <= @ticks < ticks_per_generation
-  // Only time moves evolution along. Hiding a trait can't touch it, or even delay it.
-  claim every method except [tick, step, next_generation] {
+  // Only time and travel change the generation. Hiding a trait can't touch it, or even delay it.
+  claim every method except [tick, step, next_generation, step_back, go_to] {
     identical(@world, old @world) and @ticks == old @ticks
   }
 
@@ -89,6 +93,37 @@ fn App.next_generation(edit self) {
   @ticks = 0
   @sorting_ticks = 0
 }
+
+// Pauses, and goes back one generation if the record does.
+pub fn App.step_back(edit self) {
+  spec is_at_start = (old @world.generation) == (old @record).start()
+  claim @is_paused and @world.generation == (old @world.generation) - Int(not is_at_start)
+  claim if is_at_start { @refusal == :at_the_start }
+
+  @is_paused = true
+  if @world.generation == @record.start() {
+    @refusal = :at_the_start
+  } else {
+    @go_to(@world.generation - 1)
+  }
+}
+
+// The parade starts afresh, since its ghosts and marchers belong to another time.
+fn App.go_to(edit self, generation: Int) {
+  require @record.has(generation)
+
+  claim @world.generation == generation and @ticks == 0 and @is_paused == old @is_paused
+  claim every marcher in @parade.marchers {
+    not marcher.is_ghost and @world.population.living.has(marcher.species)
+  }
+
+  @world = @record.world_in(generation)
+  @parade = Parade(@world.population)
+  @ticks = 0
+  @sorting_ticks = 0
+}
+
+pub fn App.dismiss_refusal(edit self) { @refusal = none }
 
 // The world and its clock are just what a tick, a step, both or neither would have left.
 pub spec fn App.has_moved_on(self, earlier: App, has_ticked: Bool, has_stepped: Bool) -> Bool {

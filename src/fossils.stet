@@ -2,7 +2,7 @@
 import ./evolution { World }
 
 // How many generations are kept before the furthest.
-const depth = 1000
+pub const depth = 1000
 
 // The oldest world comes first. They're frozen because the screen copies its state at each event.
 pub type Record { pub readonly seed: Int, worlds: List<Frozen<World>> }

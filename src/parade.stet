@@ -20,6 +20,10 @@ pub type Parade {
   claim @ticks < ticks_per_marcher
 
 pub fn Parade.new(population: Population) -> Parade {
+  claim every marcher in result.marchers {
+    not marcher.is_ghost and population.living.has(marcher.species)
+  }
+
   var parade = Parade {}
   for _ in 0..length { parade.admit(population) }
   parade

@@ -2,7 +2,8 @@
 import extra/term_ui as ui
 import extra/tui { Run, Style }
 import ./anatomy/looks { Trait }
-import ./app { App }
+import ./app { App, Refusal }
+import ./fossils { Record }
 import ./screen/cabinet
 import ./screen/notes
 import ./screen/palette
@@ -15,29 +16,36 @@ const min_parade_rows = 5
 const trait_keys: [Char; looks.trait_count] = ['1', '2', '3', '4', '5', '6']
 
 pub fn show(edit state: App) {
-  // Evolution gets one tick for each beat of the timer. Nothing but that and the n key moves it.
+  // Evolution gets one tick for each beat of the timer. Nothing but that, n and travel moves it.
   claim before App.tick(_) { ui.every("tick", tick_time) returned true }
   claim after ui.every(_, _) returned true { App.tick called }
   claim App.tick.calls.size <= 1 and App.step.calls.size <= 1
   claim (old state.is_paused) or ui.every("tick", tick_time) called
   claim before App.step(_) { last ui.is_pressed(key) returned true and key is :char('n') }
-  claim state.has_moved_on(old state, App.tick called, App.step called)
+  claim before App.step_back(_) { last ui.is_pressed(key) returned true and key is :char('b') }
+  claim App.step_back called or state.has_moved_on(old state, App.tick called, App.step called)
 
-  // Only the space bar stops or starts it.
+  // Only the space bar starts it, and only that or travel stops it.
   claim before App.toggle_pause(_) { last ui.is_pressed(key) returned true and key is :char(' ') }
-  claim App.toggle_pause called or state.is_paused == old state.is_paused
+  claim App.toggle_pause called or state.is_paused == (old state.is_paused or App.step_back called)
 
   if not state.is_paused and ui.every("tick", tick_time) { state.tick() }
+  ui.intercept_keys(event => {
+    if event is :key(_, _) { state.dismiss_refusal() }
+    false
+  })
+
   handle_keys(edit state)
 
   title_line(state)
   ui.with_size((columns, rows) => exhibits(state, columns, rows))
-  key_line(state)
+  bottom_line(state)
 }
 
 fn handle_keys(edit state: App) {
   if ui.is_pressed(:char(' ')) { state.toggle_pause() }
   if ui.is_pressed(:char('n')) { state.step() }
+  if ui.is_pressed(:char('b')) { state.step_back() }
   if ui.is_pressed(:char('r')) { state.toggle_reveal() }
   if ui.is_pressed(:left) { state.move_focus(-1) }
   if ui.is_pressed(:right) { state.move_focus(1) }
@@ -51,7 +59,9 @@ fn title_line(state: App) {
   ui.row(gap: 1, padding: (1, 0), () => {
     ui.label("THE ENDLESS BEETLE CABINET", style: palette.heading)
     if state.is_paused { ui.label(" paused ", style: Style { reverse: true }) }
-    census = "generation {state.world.generation} · {state.world.population.living.size} species"
+    (shown, furthest) = (state.world.generation, state.record.furthest())
+    date = if shown < furthest { "{shown} of {furthest}" } else { "{shown}" }
+    census = "generation {date} · {state.world.population.living.size} species"
     ui.label(census, align: :right, width: :fill)
   })
 }
@@ -80,6 +90,19 @@ fn field_notes(state: App) {
 
     ui.with_size((_, rows_left) => notes.chronicle(state.world.chronicle, rows_left))
   })
+}
+
+fn bottom_line(state: App) {
+  refusal = state.refusal else return key_line(state)
+  ui.label(" {excuse(refusal, state.record)}", style: palette.heading)
+}
+
+fn excuse(refusal: Refusal, record: Record) -> Text {
+  match refusal {
+    :at_the_start if record.start() == 0 =>
+      "The record starts here, with the founder. Nothing came before."
+    :at_the_start => "The record starts here. It keeps only the {fossils.depth.with_commas()} generations before the furthest."
+  }
 }
 
 fn key_line(state: App) {

@@ -390,3 +390,75 @@ test "a thread is level just where the two trees have the same name" {
 
   expect level > 0 and slanted > 0
 }
+
+// The ticket's cases start like this: at 80 by 24, and paused in generation 30.
+fn paused(seed: Int) -> Visitor {
+  var visitor = Visitor(seed)
+  _ = visitor.press(" ")
+  visitor
+}
+
+// Returns the screen's words, with one space between each two.
+fn squeezed(screen: Str) -> Text { screen.words().list().join(" ") }
+
+test "b goes back to a generation as it was, and n goes on beyond the furthest" {
+  var visitor = paused(5)
+  screen = visitor.press("bbb")
+  expect screen.contains("generation 27 of 30 · 7 species")
+  expect drawn_families(screen).keys().max_by(family => family.size)?.sorted()
+    == ["Elatella", "Gemmola", "Ptinola", "Silphola", "Umbrax", "Xylina", "Zabrisca"]
+  expect squeezed(screen).contains("Silphola spike dots oar boxy plum short")
+  expect screen.lines()
+      .first_where(line => line.starts_with(" 2"))
+      ?.starts_with(" 27 Chrysola dies")
+    == true
+  expect not screen.contains("Bombator") and not screen.contains("Mordomus")
+
+  later = visitor.press("nnnn")
+  expect later.contains("generation 31 · ")
+  expect later.contains("31 Umbrax → Silphula") and later.contains("+ Aurides")
+  var direct = paused(5)
+  expect cabinet_rows(later) == cabinet_rows(direct.press("n"))
+}
+
+test "b pauses, clears the parade of ghosts and the unborn, and keeps my settings" {
+  var visitor = Visitor(5, (600, 24))
+  expect visitor.press("nnnnnnn3r").lines()[7].contains("†")
+  screen = visitor.press("b")
+  expect screen.contains("paused") and screen.contains("True ancestry")
+  expect visitor.state.hidden == [:legs]
+  labels = screen.lines()[7]
+  marching = labels.words().filter(word => word[0] is 'A'..='Z').map(word => "{word}")
+  expect not labels.contains("†")
+  expect Set.of(marching[..marching.size - 1]) == Set.of(visitor.state.proposal().leaves)
+}
+
+test "generation 0 has the founder and no families, and b stays there and says why" {
+  var visitor = paused(5)
+  concealed = visitor.press("b".repeat(30))
+  expect concealed.contains("generation 0 of 30 · 1 species")
+  expect concealed.contains("no families yet")
+  expect concealed.contains(World.founded(5).population.living[0].name)
+
+  revealed = visitor.press("r")
+  expect revealed.contains("no families yet") and not revealed.contains("✓")
+  refused = visitor.press("b")
+  expect refused.contains("generation 0 of 30") and refused.contains("The record starts here")
+
+  screen = visitor.press("n")
+  expect screen.contains("2 species") and screen.contains("1 of 1 correct")
+  expect not screen.contains("The record starts")
+  expect visitor.press("r").contains("proposes 1 family")
+}
+
+test "in the past, the trees and the notes are those that were shown at the time" {
+  var visitor = paused(each(2, 5)), seen = List<Text>()
+  _ = visitor.press("r2")
+  for _ in 0..20 { seen.push(below_the_parade(visitor.press("n"))) }
+  _ = visitor.press("n")
+  for screen in seen.reversed() { expect below_the_parade(visitor.press("b")) == screen }
+}
+
+fn below_the_parade(screen: Str) -> Text {
+  screen.cut_text("The classifier").1 else panic("it's shown")
+}

@@ -155,6 +155,7 @@ fn draw_headings(edit frame: Frame, hidden: [Trait], status: Str, layout: Layout
 }
 
 fn activity(state: App, proposal: Tree, findings: Report?) -> Text {
+  if proposal.forks.is_empty() { return "no families yet" }
   if findings is some(found) {
     return "{found.verdicts.size - found.false_families.size} of {found.verdicts.size} correct"
   }
@@ -164,7 +165,7 @@ fn activity(state: App, proposal: Tree, findings: Report?) -> Text {
     return "making join {at + 1} of {proposal.forks.size}"
   }
 
-  "proposes {proposal.forks.size} families"
+  "proposes {proposal.forks.size.with_noun("family", "families")}"
 }
 
 fn draw_species(

@@ -28,6 +28,10 @@ pub fn chronicle(entries: [Entry], rows: Size) {
 
 // Explains the false family that has the focus. It takes three rows, and says more if there's room.
 pub fn inquest(findings: Report, columns: Size, rows: Size) {
+  if findings.verdicts.is_empty() {
+    return ui.label("There are no families yet: the founder is the only species.")
+  }
+
   family = findings.focused() else return ui.label(
     "✓ Every family is true. The classifier hasn't been fooled, for now.",
     style: palette.correct,
