@@ -15,7 +15,7 @@ const ticks_per_join = 4
 const prehistory = 30
 
 // Why a journey wasn't made.
-pub type Refusal = at_the_start
+pub type Refusal = at_the_start | outside_the_record
 
 pub type App {
   pub readonly record: Record,
@@ -27,6 +27,8 @@ pub type App {
   pub readonly is_paused: Bool = false,
   pub readonly hidden: List<Trait> = [],
   pub readonly is_revealed: Bool = false,
+  // The digits typed so far, while the user is being asked for a generation.
+  pub readonly typed: Text? = none,
   pub readonly refusal: Refusal? = none,
   // The members of the false family that the user last chose to look at.
   chosen_family: List<Text> = [],
@@ -44,7 +46,7 @@ pub type App {
   // The next generation is never overdue.
   claim @sorting_ticks <= @ticks < ticks_per_generation
   // Only time and travel change the generation. Hiding a trait can't touch it, or even delay it.
-  claim every method except [tick, step, next_generation, step_back, go_to] {
+  claim every method except [tick, step, next_generation, step_back, answer, go_to] {
     identical(@world, old @world) and @ticks == old @ticks
   }
 
@@ -105,6 +107,43 @@ pub fn App.step_back(edit self) {
     @refusal = :at_the_start
   } else {
     @go_to(@world.generation - 1)
+  }
+}
+
+// Pauses, and asks which generation to go to.
+pub fn App.ask(edit self) {
+  @is_paused = true
+  @typed = ""
+}
+
+pub fn App.type_digit(edit self, digit: Char) {
+  if edit @typed is some(digits) { digits.push_char(digit) }
+}
+
+pub fn App.erase_digit(edit self) {
+  if edit @typed is some(digits) { _ = digits.pop() }
+}
+
+pub fn App.cancel_question(edit self) { @typed = none }
+
+// Closes the question, and goes to the generation that was typed, or to the furthest if none was.
+pub fn App.answer(edit self) {
+  claim @typed is none and @is_paused == old @is_paused
+  claim if (old @typed) is some(digits) {
+    wanted = if digits.is_empty() { some((old @record).furthest()) } else { digits.to_int() }
+    if wanted is some(generation) and (old @record).has(generation) {
+      @world.generation == generation
+    } else {
+      identical(self, App { ..old self, typed: none, refusal: :outside_the_record })
+    }
+  }
+
+  digits = @typed.take() else return
+  wanted = if digits.is_empty() { some(@record.furthest()) } else { digits.to_int() }
+  if wanted is some(generation) and @record.has(generation) {
+    if generation != @world.generation { @go_to(generation) }
+  } else {
+    @refusal = :outside_the_record
   }
 }
 

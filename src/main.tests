@@ -25,6 +25,20 @@ test "Ctrl-C isn't a success" {
   expect main() == 130
 }
 
+test "Ctrl-C acts while g is asking, and q doesn't" {
+  run_as_written()
+  Stdin.after(1s, "g1q\x1a")
+  Stdin.after(2s, "\x03")
+  expect main() == 130
+}
+
+test "a key that comes straight after Esc isn't lost" {
+  run_as_written()
+  Stdin.after(1s, "g\x1bq")
+  Stdin.after(2s, "\x03")
+  expect main() == 0
+}
+
 test "the terminal is put back after SIGTERM" {
   run_as_written()  // If the signal were lost, the program would rightly keep running.
   Signals.after(1s, :term)

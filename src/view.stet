@@ -1,10 +1,10 @@
 // How the screen is divided, and what each key does.
 import extra/term_ui as ui
-import extra/tui { Run, Style }
+import extra/tui { Style }
 import ./anatomy/looks { Trait }
-import ./app { App, Refusal }
-import ./fossils { Record }
+import ./app { App }
 import ./screen/cabinet
+import ./screen/footer
 import ./screen/notes
 import ./screen/palette
 import ./screen/procession
@@ -23,11 +23,16 @@ pub fn show(edit state: App) {
   claim (old state.is_paused) or ui.every("tick", tick_time) called
   claim before App.step(_) { last ui.is_pressed(key) returned true and key is :char('n') }
   claim before App.step_back(_) { last ui.is_pressed(key) returned true and key is :char('b') }
-  claim App.step_back called or state.has_moved_on(old state, App.tick called, App.step called)
+  claim before App.ask(_) { last ui.is_pressed(key) returned true and key is :char('g') }
+  claim before App.answer(_) { last ui.is_pressed(key) returned true and key is :enter }
+  claim App.step_back called
+    or App.answer called
+    or state.has_moved_on(old state, App.tick called, App.step called)
 
   // Only the space bar starts it, and only that or travel stops it.
   claim before App.toggle_pause(_) { last ui.is_pressed(key) returned true and key is :char(' ') }
-  claim App.toggle_pause called or state.is_paused == (old state.is_paused or App.step_back called)
+  claim App.toggle_pause called
+    or state.is_paused == (old state.is_paused or App.step_back called or App.ask called)
 
   if not state.is_paused and ui.every("tick", tick_time) { state.tick() }
   ui.intercept_keys(event => {
@@ -35,17 +40,18 @@ pub fn show(edit state: App) {
     false
   })
 
-  handle_keys(edit state)
+  if state.typed is none { handle_keys(edit state) } else { handle_question(edit state) }
 
   title_line(state)
   ui.with_size((columns, rows) => exhibits(state, columns, rows))
-  bottom_line(state)
+  ui.with_size(height: :fixed(1), (columns, _) => footer.show(state, columns))
 }
 
 fn handle_keys(edit state: App) {
   if ui.is_pressed(:char(' ')) { state.toggle_pause() }
   if ui.is_pressed(:char('n')) { state.step() }
   if ui.is_pressed(:char('b')) { state.step_back() }
+  if ui.is_pressed(:char('g')) { state.ask() }
   if ui.is_pressed(:char('r')) { state.toggle_reveal() }
   if ui.is_pressed(:left) { state.move_focus(-1) }
   if ui.is_pressed(:right) { state.move_focus(1) }
@@ -53,6 +59,18 @@ fn handle_keys(edit state: App) {
   for at, kind in Trait.all {
     if ui.is_pressed(:char(trait_keys[at])) { state.toggle_hidden(kind) }
   }
+}
+
+fn handle_question(edit state: App) {
+  if ui.is_pressed(:enter) { state.answer() }
+  if ui.is_pressed(:escape) { state.cancel_question() }
+  if ui.is_pressed(:backspace) { state.erase_digit() }
+
+  // Taking every other key but Ctrl-C keeps even Ctrl-Z from acting.
+  ui.on_event(event => {
+    if event is :key(:char(digit), :plain) and digit.is_digit() { state.type_digit(digit) }
+    event is not :key(:char('c'), :ctrl)
+  })
 }
 
 fn title_line(state: App) {
@@ -90,37 +108,4 @@ fn field_notes(state: App) {
 
     ui.with_size((_, rows_left) => notes.chronicle(state.world.chronicle, rows_left))
   })
-}
-
-fn bottom_line(state: App) {
-  refusal = state.refusal else return key_line(state)
-  ui.label(" {excuse(refusal, state.record)}", style: palette.heading)
-}
-
-fn excuse(refusal: Refusal, record: Record) -> Text {
-  match refusal {
-    :at_the_start if record.start() == 0 =>
-      "The record starts here, with the founder. Nothing came before."
-    :at_the_start => "The record starts here. It keeps only the {fossils.depth.with_commas()} generations before the furthest."
-  }
-}
-
-fn key_line(state: App) {
-  var keys: List<(Str, Str)> = [
-    ("space", if state.is_paused { "march" } else { "pause" }),
-    ("n", "next"),
-    ("1-6", "hide a trait"),
-    ("r", if state.is_revealed { "conceal" } else { "reveal the true ancestry" }),
-  ]
-
-  if state.is_revealed { keys.push(("←→", "false families")) }
-  keys.push(("q", "quit"))
-
-  var runs = List<Run>()
-  for (key, action) in keys {
-    runs.push(Run { text: " {key}", style: palette.heading })
-    runs.push(Run { text: " {action} ", style: palette.faint })
-  }
-
-  ui.styled_text(runs, wraps: false)
 }

@@ -13,7 +13,7 @@ fn Visitor.look(edit self) -> tui.Frame {
 }
 
 fn Visitor.press(edit self, keys: Str) -> Text {
-  @session.send_keys(keys)
+  @session.send_keys(keys, uses_alt: false)
   @look().text()
 }
 
@@ -461,4 +461,56 @@ test "in the past, the trees and the notes are those that were shown at the time
 
 fn below_the_parade(screen: Str) -> Text {
   screen.cut_text("The classifier").1 else panic("it's shown")
+}
+
+const escape = "\x1b"
+const backspace = "\x7f"
+
+fn Visitor.go_to(edit self, generation: Int) -> Text { @press("g{generation}\r") }
+
+test "g pauses and asks, and then only digits, Backspace, Enter and Esc act" {
+  var visitor = Visitor(5)
+  asked = visitor.press("g")
+  expect asked.contains("paused") and asked.contains("(0 to 30)")
+  expect visitor.press("12{backspace}7").contains("? 17 ")
+  before = visitor.press("")
+  expect visitor.press("nq rbg-{left_arrow}\x1b[A\x1b[B\x1a") == before
+
+  screen = visitor.press("\r")
+  expect screen.contains("generation 17 of 30") and not visitor.session.has_quit()
+  expect visitor.state.hidden.is_empty()
+  expect visitor.press("g3{escape}") == screen
+  expect visitor.press("g{backspace}\r").contains("generation 30 · ")
+  expect visitor.press("g{"0".repeat(30)}27\r").contains("generation 27 of 30")
+}
+
+test "g refuses what's outside the record, and marching goes on from its start" {
+  var visitor = paused(5)
+  while visitor.state.world.generation < 1100 { visitor.state.step() }
+  before = visitor.press("").lines()[..23].join("\n")
+  expect visitor.press("g").contains("(100 to 1100)")
+  _ = visitor.press(escape)
+  for number in ["99", "1101", "9".repeat(30), "9".repeat(200)] {
+    question = visitor.press("g{number}").lines()[23]
+    expect question.contains("{number.last_bytes(8)} ") and question.contains("esc cancel")
+    screen = visitor.press("\r")
+    expect screen.starts_with(before) and screen.contains("outside the record")
+    expect visitor.state.typed is none
+  }
+
+  expect visitor.go_to(100).contains("generation 100 of 1100")
+  screen = visitor.press("b")
+  expect screen.contains("generation 100 of 1100") and screen.contains("The record starts here")
+  _ = visitor.press(" ")
+  expect visitor.wait(app.ticks_per_generation - 1).contains("generation 100 of 1100")
+  expect visitor.wait(1).contains("generation 101 of 1100")
+}
+
+test "a generation that's travelled to has its full time, and staying put changes nothing" {
+  var visitor = Visitor(5)
+  _ = visitor.wait(10)
+  before = visitor.press(" ")
+  expect visitor.go_to(30) == before and visitor.state.ticks == 10
+  _ = visitor.go_to(12)
+  expect visitor.state.ticks == 0
 }
