@@ -42,7 +42,10 @@ fn main() -> u8 {
   }
 
   match ending {
-    :quit => 0
+    :quit => {
+      Console.print("seed {app.record.seed}")
+      0
+    }
     :interrupted => 130  // as a shell reports Ctrl-C
   }
 }

@@ -22,7 +22,7 @@ test "q quits, and the terminal is put back" {
 test "Ctrl-C isn't a success" {
   run_as_written()
   Stdin.after(1s, "\x03")
-  expect main() == 130
+  expect main() == 130 and not Stdout.out.contains("seed")
 }
 
 test "Ctrl-C acts while g is asking, and q doesn't" {
@@ -57,6 +57,15 @@ test "--seed chooses the world" {
   Stdin.after(1s, "q")
   expect main() == 0
   expect App(7).world.population.living.all(species => Stdout.out.contains(species.name))
+  expect Stdout.out.ends_with("seed 7\n")
+}
+
+test "the seed that's left on the terminal is that of the world that was shown" {
+  run_as_written()
+  Stdin.after(1s, "q")
+  expect main() == 0
+  seed = Stdout.out.utf8_lossy().cut_text("seed ").1?.trim().to_int() else panic("it leaves a seed")
+  expect App(seed).world.population.living.all(species => Stdout.out.contains(species.name))
 }
 
 test "a seed that isn't a number is refused" {
