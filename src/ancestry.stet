@@ -13,14 +13,23 @@ pub data Species {
   looks: Looks,
   home: Habitat,
   born_in: Int = 0,
+  // The species that it split from, which `lineage` may have forgotten. The founder has none.
+  parent: Text? = none,
   // For each trait, the generation in which this line came by its present form. A trait changes in
   // at most one species a generation, so equal numbers mean that a form was inherited.
   origins: [Int; trait_count] = [0; trait_count],
+  // For each trait, the species in which that happened.
+  originators: [Text; trait_count],
   // The oldest ancestor comes first.
   lineage: List<Ancestor> = [],
 }
 
+pub fn Species.founder(name: Str, looks: Looks, home: Habitat) -> Species {
+  Species { name, looks, home, originators: [name, name, name, name, name, name] }
+}
+
 pub fn Species.origin(self, kind: Trait) -> Int { @origins[Int(kind)] }
+pub fn Species.originator(self, kind: Trait) -> Str { @originators[Int(kind)] }
 
 pub fn Species.specimen(self) -> Specimen {
   claim result.name == @name and result.looks == @looks
@@ -28,13 +37,14 @@ pub fn Species.specimen(self) -> Specimen {
   Specimen { name: @name, looks: @looks }
 }
 
-// It differs from `earlier` in this novelty alone. A form is dated to this generation if it's
-// really new, and otherwise keeps its date.
+// It differs from `earlier` in this novelty alone. A form is credited to this generation and this
+// species if it's really new, and otherwise keeps its origin.
 spec fn Species.grew_from(self, earlier: Species, novelty: Feature, generation: Int) -> Bool {
   @looks.form(novelty.kind) == novelty.form and every kind: Trait {
     is_new = @looks.form(kind) != earlier.looks.form(kind)
     is_new == (kind == novelty.kind)
       and @origin(kind) == if is_new { generation } else { earlier.origin(kind) }
+      and @originator(kind) == if is_new { @name[..] } else { earlier.originator(kind) }
   }
 }
 
@@ -43,6 +53,7 @@ spec fn Species.lacks(self, feature: Feature) -> Bool { @looks.form(feature.kind
 fn Species.grow(edit self, novelty: Feature, generation: Int) {
   @looks.forms[Int(novelty.kind)] = novelty.form
   @origins[Int(novelty.kind)] = generation
+  @originators[Int(novelty.kind)] = @name
 }
 
 // All that a new species doesn't inherit.
@@ -50,14 +61,22 @@ pub data Offspring { name: Text, home: Habitat, novelty: Feature }
 
 fn Species.daughter(self, offspring: Offspring, generation: Int) -> Species {
   claim if @lacks(offspring.novelty) { result.grew_from(self, offspring.novelty, generation) }
-  claim result.name == offspring.name
+  claim result.name == offspring.name and result.home == offspring.home
+  claim result.parent == @name and result.born_in == generation
   claim result.lineage == @lineage + [Ancestor { name: @name, split_in: generation }]
   claim result.looks.form(offspring.novelty.kind) == offspring.novelty.form
   claim every kind: Trait {
     kind == offspring.novelty.kind or result.looks.form(kind) == @looks.form(kind)
   }
 
-  var child = Species { ..self, name: offspring.name, home: offspring.home, born_in: generation }
+  var child = Species {
+    ..self,
+    name: offspring.name,
+    home: offspring.home,
+    born_in: generation,
+    parent: @name,
+  }
+
   child.lineage.push(Ancestor { name: @name, split_in: generation })
   child.grow(offspring.novelty, generation)
   child
@@ -129,7 +148,7 @@ pub spec fn Population.is_family_of(self, elder: Ancestor, family: [Text]) -> Bo
   }) and every at, species in @living { family.has(species.name) == @history[at].has(elder) }
 }
 
-// These three say all that one event does to the living, and to the dates of their forms.
+// These three say all that one event does to the living, and to the origins of their forms.
 pub spec fn Population.follows_split(
   self,
   earlier: Population,
@@ -146,7 +165,10 @@ pub spec fn Population.follows_split(
     and @living[..others.size] == others
     and every at, offspring in [first, second] {
       child = @living[others.size + at]
-      child.name == offspring.name and child.grew_from(parent, offspring.novelty, generation)
+      (child.name, child.home) == (offspring.name, offspring.home)
+        and child.parent == parent.name
+        and child.born_in == generation
+        and child.grew_from(parent, offspring.novelty, generation)
     }
 }
 
@@ -162,7 +184,9 @@ pub spec fn Population.follows_change(
     and every at, was in earlier.living {
       now = @living[at]
       if at == index {
-        now.name == was.name and now.grew_from(was, novelty, generation)
+        (now.name, now.home, now.parent, now.born_in)
+            == (was.name, was.home, was.parent, was.born_in)
+          and now.grew_from(was, novelty, generation)
       } else {
         now == was
       }

@@ -28,8 +28,10 @@ pub type Event =
 spec fn Event.explains(self, earlier: Population, later: Population, generation: Int) -> Bool {
   any index, subject in earlier.living {
     match self {
-      :split(parent, stayer, wanderer) =>
-        subject.name == parent and later.follows_split(earlier, index, stayer, wanderer, generation)
+      :split(parent, stayer, wanderer) => subject.name == parent
+        and stayer.home == subject.home
+        and wanderer.home != subject.home
+        and later.follows_split(earlier, index, stayer, wanderer, generation)
       :changed(name, novelty, _) =>
         subject.name == name and later.follows_change(earlier, index, novelty, generation)
       :died(name, _) => subject.name == name and later.follows_death(earlier, index)
@@ -63,12 +65,16 @@ pub proof fn the_record_stays_small(world: World, index: Size) {
 pub fn World.founded(seed: Int) -> World {
   claim result.generation == 0
     and result.population.living is [only]
-    and every kind: Trait { only.origin(kind) == 0 }
+    and only.born_in == 0
+    and only.parent is none
+    and every kind: Trait {
+      only.origin(kind) == 0 and only.originator(kind) == only.name
+    }
 
   var rng = random.new(seed), forms: [looks.Form; trait_count] = [0; trait_count]
   for edit form in forms { form = rng.below(form_count) }
   name = names.invent(edit rng, [])
-  founder = Species { name, looks: Looks { forms }, home: pick(edit rng, Habitat.all) }
+  founder = Species.founder(name, Looks { forms }, pick(edit rng, Habitat.all))
   World { population: Population(founder), rng }
 }
 

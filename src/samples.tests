@@ -12,7 +12,7 @@ pub fn offspring(name: Str, kind: Trait, form: Form) -> Offspring {
 //      └─ South (ruby shell) ─┬─ Dot (many dots)
 //                             └─ Bea (clubbed feelers)
 pub fn cousins() -> Population {
-  var population = Population(Species { name: "Eve", looks: Looks { forms: [0; 6] }, home: :pond })
+  var population = Population(Species.founder("Eve", Looks { forms: [0; 6] }, :pond))
   population.split(0, offspring("North", :horns, 1), offspring("South", :shell, 1), 1)
   population.split(0, offspring("Ann", :spots, 1), offspring("Cat", :body, 1), 2)
   population.split(0, offspring("Dot", :spots, 2), offspring("Bea", :feelers, 1), 3)
