@@ -1,10 +1,12 @@
 // The toy's state, and what time and the keys do to it. It knows nothing about the screen.
 import ./anatomy/looks { Trait }
+import ./ancestry { Species }
 import ./classifier/classifier
 import ./classifier/tree { Tree }
 import ./evolution { World }
 import ./fossils { Record }
 import ./parade { Parade }
+import ./picking { Pick }
 import ./report { Report }
 import ./verdict
 
@@ -27,6 +29,7 @@ pub type App {
   pub readonly is_paused: Bool = false,
   pub readonly hidden: List<Trait> = [],
   pub readonly is_revealed: Bool = false,
+  pub readonly pick: Pick? = none,
   // The digits typed so far, while the user is being asked for a generation.
   pub readonly typed: Text? = none,
   pub readonly refusal: Refusal? = none,
@@ -46,7 +49,7 @@ pub type App {
   // The next generation is never overdue.
   claim @sorting_ticks <= @ticks < ticks_per_generation
   // Only time and travel change the generation. Hiding a trait can't touch it, or even delay it.
-  claim every method except [tick, step, next_generation, step_back, answer, go_to] {
+  claim every method except [tick, step, next_generation, step_back, answer, go_to, turn_to] {
     identical(@world, old @world) and @ticks == old @ticks
   }
 
@@ -90,8 +93,16 @@ fn App.next_generation(edit self) {
   claim identical(@world, (old @world).next()) and @ticks == 0
 
   if @world.generation == @record.furthest() { @record.extend() }
-  @world = @record.world_in(@world.generation + 1)
+  @turn_to(@world.generation + 1)
   @parade.refresh(@world.population)
+}
+
+// Every change of generation comes through here, so the pick can't be left behind.
+fn App.turn_to(edit self, generation: Int) {
+  require @record.has(generation)
+
+  if @pick is some(pick) { @pick = pick.carried(@record, @world.generation, generation) }
+  @world = @record.world_in(generation)
   @ticks = 0
   @sorting_ticks = 0
 }
@@ -156,10 +167,8 @@ fn App.go_to(edit self, generation: Int) {
     not marcher.is_ghost and @world.population.living.has(marcher.species)
   }
 
-  @world = @record.world_in(generation)
+  @turn_to(generation)
   @parade = Parade(@world.population)
-  @ticks = 0
-  @sorting_ticks = 0
 }
 
 pub fn App.dismiss_refusal(edit self) { @refusal = none }
@@ -192,6 +201,27 @@ pub fn App.toggle_reveal(edit self) { @is_revealed = not @is_revealed }
 
 pub fn App.move_focus(edit self, places: Int) {
   if @findings() is some(findings) { @chosen_family = findings.members_after(places) }
+}
+
+pub type Direction = up | down
+
+// Picks the next species in the classifier's table, going round, or else the first from that end.
+pub fn App.move_pick(edit self, direction: Direction) {
+  names = @proposal().leaves
+  current = names.find_where(name => @pick?.name == name)
+  row = match direction {
+    :up => (current else 0) - 1
+    :down => (current else -1) + 1
+  }
+
+  @pick = Pick { name: names[row.floor_mod(names.size)] }
+}
+
+pub fn App.drop_pick(edit self) { @pick = none }
+
+pub fn App.picked(self) -> read Species? {
+  pick = try @pick
+  @world.population.named(pick.name)
 }
 
 // Returns the verdicts on the classifier's tree, if the truth is revealed.

@@ -1,5 +1,5 @@
 // The fossil record: the furthest generation reached, and those just before it.
-import ./evolution { World }
+import ./evolution { Entry, World }
 
 // How many generations are kept before the furthest.
 pub const depth = 1000
@@ -41,6 +41,13 @@ pub fn Record.world_in(self, generation: Int) -> read World {
   claim result.generation == generation and is_from(result, @seed, generation)
 
   @worlds[generation - @start()].value
+}
+
+// Returns what turned this generation into the next.
+pub fn Record.event_after(self, generation: Int) -> read Entry {
+  require @start() <= generation < @furthest()
+
+  @world_in(generation + 1).chronicle.last() else panic("something happens in every generation")
 }
 
 // Reaches one generation further, and forgets the oldest if it has to.

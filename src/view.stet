@@ -55,6 +55,9 @@ fn handle_keys(edit state: App) {
   if ui.is_pressed(:char('r')) { state.toggle_reveal() }
   if ui.is_pressed(:left) { state.move_focus(-1) }
   if ui.is_pressed(:right) { state.move_focus(1) }
+  if ui.is_pressed(:up) { state.move_pick(:up) }
+  if ui.is_pressed(:down) { state.move_pick(:down) }
+  if ui.is_pressed(:escape) { state.drop_pick() }
   if ui.is_pressed(:char('q')) { ui.quit() }
   for at, kind in Trait.all {
     if ui.is_pressed(:char(trait_keys[at])) { state.toggle_hidden(kind) }

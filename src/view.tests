@@ -61,8 +61,21 @@ test "a digit covers its trait's column, and uncovers it again" {
   expect visitor.press("123456").contains("blindfolded")
 }
 
-test "hiding, revealing and choosing neither hurry evolution nor hold it up" {
-  key = each("1", "2", "3", "4", "5", "6", "r", left_arrow, right_arrow)
+test "hiding, revealing, choosing and picking neither hurry evolution nor hold it up" {
+  key = each(
+    "1",
+    "2",
+    "3",
+    "4",
+    "5",
+    "6",
+    "r",
+    left_arrow,
+    right_arrow,
+    up_arrow,
+    down_arrow,
+    escape,
+  )
   var visitor = Visitor(4, (80, 17)), left_alone = App(4)
   _ = visitor.press("r")
   for _ in 0..=app.ticks_per_generation {
@@ -91,6 +104,8 @@ test "the beetles march, and give way to the tree on a short screen" {
 
 const right_arrow = "\x1b[C"
 const left_arrow = "\x1b[D"
+const up_arrow = "\x1b[A"
+const down_arrow = "\x1b[B"
 
 // Pauses, reveals the truth and steps on until at least two families are false.
 fn fooled_twice() -> Visitor {
@@ -474,7 +489,7 @@ test "g pauses and asks, and then only digits, Backspace, Enter and Esc act" {
   expect asked.contains("paused") and asked.contains("(0 to 30)")
   expect visitor.press("12{backspace}7").contains("? 17 ")
   before = visitor.press("")
-  expect visitor.press("nq rbg-{left_arrow}\x1b[A\x1b[B\x1a") == before
+  expect visitor.press("nq rbg-{left_arrow}{up_arrow}{down_arrow}\x1a") == before
 
   screen = visitor.press("\r")
   expect screen.contains("generation 17 of 30") and not visitor.session.has_quit()
@@ -513,4 +528,62 @@ test "a generation that's travelled to has its full time, and staying put change
   expect visitor.go_to(30) == before and visitor.state.ticks == 10
   _ = visitor.go_to(12)
   expect visitor.state.ticks == 0
+}
+
+// Returns the name in the row that's marked.
+fn marked(screen: Str) -> Text? {
+  rest = try screen.cut_text("►").1
+  rest.cut(' ').0
+}
+
+fn Visitor.pick(edit self, name: Str) -> Text {
+  for _ in 0..evolution.max_species {
+    screen = @press(down_arrow)
+    if marked(screen) == name { return screen }
+  }
+
+  panic("{name} isn't in the table")
+}
+
+test "the arrows go round the table from either end, Esc drops the pick, and none of them pauses" {
+  var visitor = Visitor(5)
+  rows = visitor.state.proposal().leaves
+  expect marked(visitor.press("")) is none
+  for name in rows + rows { expect marked(visitor.press(down_arrow)) == name }
+  expect marked(visitor.press(escape)) is none
+  for name in (rows + rows).reversed() { expect marked(visitor.press(up_arrow)) == name }
+  expect not visitor.state.is_paused and visitor.press("").count("►") == 1
+}
+
+test "hiding a trait keeps the same species picked, and so does canceling a question" {
+  var visitor = paused(5)
+  _ = visitor.pick("Elatella")
+  for key in "123456".chars { expect marked(visitor.press("{key}")) == "Elatella" }
+  expect marked(visitor.press("g{escape}")) == "Elatella"
+}
+
+test "the pick goes back to its ancestors, and forward to the species that was picked" {
+  var visitor = paused(5)
+  expect marked(visitor.press("n".repeat(12) + "r" + down_arrow.repeat(5))) == "Scarola"
+  expect marked(visitor.go_to(37)) == "Mordomus"
+  var screen = visitor.go_to(27)
+  expect marked(screen) == "Silphola" and screen.contains("generation 27 of 42")
+  screen = visitor.press("g\r")
+  expect marked(screen) == "Scarola" and screen.contains("generation 42 · ")
+
+  _ = visitor.go_to(27)
+  _ = visitor.press(escape)
+  _ = visitor.pick("Silphola")
+  expect marked(visitor.go_to(42)) == "Bombator"
+}
+
+test "a namesake is a stranger to the pick" {
+  var visitor = paused(1)
+  while visitor.state.world.generation < 204 { visitor.state.step() }
+  _ = visitor.press("r")
+  _ = visitor.pick("Noctites")
+  expect marked(visitor.go_to(202)) == "Ptinula"
+  _ = visitor.pick("Noctites")
+  expect marked(visitor.go_to(204)) is none
+  expect marked(visitor.go_to(202)) is none
 }

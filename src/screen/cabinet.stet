@@ -68,6 +68,9 @@ pub fn draw(edit frame: Frame, state: App, pitch: Size) {
 
   for at, species in listed {
     draw_species(edit frame, species, state.hidden, findings, layout, layout.row(at))
+    if state.pick?.name == species.name {
+      frame.put(layout.name_column() - 1, layout.row(at), "►", palette.marker)
+    }
   }
 
   if state.is_revealed {

@@ -4,6 +4,7 @@ import /src/anatomy/looks { Shell }
 
 pub const plain = Style {}
 pub const faint = Style { dim: true }
+pub const marker = Style { bold: true }
 pub const brass = Style { color: :numbered(137) }
 pub const heading = Style { ..brass, bold: true }
 pub const busy = Style { color: :cyan, bold: true }
