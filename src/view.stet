@@ -4,6 +4,7 @@ import extra/tui { Style }
 import ./anatomy/looks { Trait }
 import ./app { App }
 import ./screen/cabinet
+import ./screen/card
 import ./screen/footer
 import ./screen/notes
 import ./screen/palette
@@ -93,8 +94,9 @@ fn exhibits(state: App, columns: Size, rows: Size) {
   free = rows - cabinet.height(pitch)
   parade_rows = min(min(free - min_note_rows, free * 7 / 10), max(columns / 12, 7))
   if parade_rows >= min_parade_rows {
-    ui.canvas(height: :fixed(parade_rows), (edit frame) => {
-      procession.draw(edit frame, state.parade, state.world.generation, state.findings())
+    ui.canvas(height: :fixed(parade_rows), (edit frame) => match state.picked() {
+      some(species) => card.draw(edit frame, species, state.is_revealed)
+      none => procession.draw(edit frame, state.parade, state.world.generation, state.findings())
     })
   }
 

@@ -581,9 +581,69 @@ test "a namesake is a stranger to the pick" {
   var visitor = paused(1)
   while visitor.state.world.generation < 204 { visitor.state.step() }
   _ = visitor.press("r")
-  _ = visitor.pick("Noctites")
+  expect visitor.pick("Noctites").contains("born in 204 of Ptinula")
   expect marked(visitor.go_to(202)) == "Ptinula"
-  _ = visitor.pick("Noctites")
+  expect visitor.pick("Noctites").contains("born in 191 of Troxana")
   expect marked(visitor.go_to(204)) is none
   expect marked(visitor.go_to(202)) is none
+}
+
+// Returns the words where the parade or the card is, without the pictures.
+fn on_stage(screen: Str) -> Text {
+  screen.lines()[1..8].join(" ").words().filter(word => engraving(word).is_empty()).join(" ")
+}
+
+test "the founder's card has no parent, and dates every form to itself" {
+  var visitor = paused(5)
+  _ = visitor.press("rg0\r")
+  founder = World.founded(5).population.living[0]
+  forms =
+    Trait.all.map(kind => "{founder.looks.feature(kind).phrase()} arose in 0 in {founder.name}")
+  shown = on_stage(visitor.press(down_arrow))
+  expect shown.starts_with("{founder.name} lives {founder.home.place} · born in 0, the founder ")
+  expect shown.ends_with(forms.join(" "))
+}
+
+test "a card tells its history only while the truth is revealed, and lasts until its species dies" {
+  var visitor = paused(5)
+  revealed = on_stage(visitor.press("nnr" + down_arrow.repeat(5)))
+  expect revealed.starts_with("Elatella lives in the caves · born in 21 of Pimator")
+  expect revealed.contains("a round body arose in 21 in Elatella")
+  expect revealed.contains("cross bands arose in 30 in Elatella")
+  expect on_stage(visitor.press("2")) == revealed
+
+  screen = visitor.press("r")
+  elatella = visitor.state.picked() else panic("it's still picked")
+  forms = Trait.all.map(kind => elatella.looks.feature(kind).phrase()).join(" ")
+  expect on_stage(screen).starts_with("Elatella lives in the caves ")
+  expect on_stage(screen).ends_with(forms) and not screen.contains("Pimator")
+  expect not on_stage(screen).bytes.any(byte => byte.is_digit())
+
+  for _ in 0..4 { expect visitor.press("n").contains("Elatella lives") }
+  after = visitor.press("n")
+  expect after.contains("37 Elatella dies")
+    and not after.contains("lives")
+    and marked(after) is none
+  expect engraving(after).size > 2 * engraving(screen).size
+}
+
+test "a card credits each form to the species in which it arose" {
+  var visitor = paused(5)
+  shown = on_stage(visitor.press("n".repeat(12) + "r" + down_arrow.repeat(5)))
+  expect shown.starts_with("Scarola lives") and shown.contains("born in 38 of Mordomus")
+  expect shown.contains("an azure shell arose in 38 in Scarola")
+  expect shown.contains("a bare head arose in 28 in Mordomus")
+}
+
+test "a card tells of what's older than the record" {
+  var visitor = paused(5)
+  while visitor.state.world.generation < 1100 { visitor.state.step() }
+  _ = visitor.press("rg100\r")
+  var early = paused(5)
+  _ = early.press("r" + "n".repeat(70))
+  for _ in visitor.state.world.population.living {
+    shown = on_stage(visitor.press(down_arrow))
+    expect shown == on_stage(early.press(down_arrow))
+    expect shown.words().any(word => word.to_int() is some(date) and date < 100)
+  }
 }

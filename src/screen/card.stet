@@ -1,0 +1,37 @@
+// The specimen card: a line on who the picked species is, and its portrait beside its six forms.
+import extra/tui { Frame, Run, Style }
+import /src/anatomy/looks { Trait }
+import /src/ancestry { Species }
+import ./palette
+import ./portrait
+
+const form_width = 20
+
+pub fn draw(edit frame: Frame, species: Species, is_revealed: Bool) {
+  portrait_rows = Size.of(frame.rows - 1) else return
+  inks = portrait.natural_inks(species.looks)
+  portrait.engrave(species.looks, portrait_rows, 0.0, inks).print(edit frame, 1, 1)
+
+  frame.put_row(1, 0, [
+    Run { text: species.name, style: Style { ..inks.shell, bold: true } },
+    Run { text: " lives {species.home.place}" },
+    Run { text: if is_revealed { " · {birth(species)}" } else { "" } },
+  ])
+
+  column = portrait.width(portrait_rows) + 4
+  top = 1 + max(portrait_rows - looks.trait_count, 0) / 2
+  for at, kind in Trait.all {
+    frame.put(column, top + at, species.looks.feature(kind).phrase(), palette.plain)
+    if is_revealed {
+      origin = "arose in {species.origin(kind)} in {species.originator(kind)}"
+      frame.put(column + form_width, top + at, origin, palette.plain)
+    }
+  }
+}
+
+fn birth(species: Species) -> Text {
+  match species.parent {
+    some(parent) => "born in {species.born_in} of {parent}"
+    none => "born in {species.born_in}, the founder"
+  }
+}
