@@ -647,3 +647,18 @@ test "a card tells of what's older than the record" {
     expect shown.words().any(word => word.to_int() is some(date) and date < 100)
   }
 }
+
+test "every key is named on the screen whenever it does something" {
+  var visitor = Visitor(5, each((80, 24), (100, 24), (101, 24), (140, 50)))
+  always_named = ["space ", "n next", "b back", "g go to", "1-6 hide", "↑↓ pick", "q quit"]
+  for key in ["", " ", "r", down_arrow, "r", escape] {
+    screen = visitor.press(key)
+    expect always_named.all(hint => screen.contains(" {hint}")) and not screen.contains("…")
+    expect screen.contains(if visitor.state.is_revealed { " r conceal" } else { " r reveal" })
+    expect screen.contains(" ←→ false families") == visitor.state.is_revealed
+    expect screen.contains(" esc drop") == (visitor.state.pick is not none)
+  }
+
+  expect visitor.press("g").contains("0-9 type  enter furthest  esc cancel")
+  expect visitor.press("1").contains("backspace erase  enter go  esc cancel")
+}

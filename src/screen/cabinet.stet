@@ -9,6 +9,7 @@ import /src/names
 import /src/pedigree
 import /src/report { Report }
 import ./branches { Pen }
+import ./footer
 import ./palette
 import ./plate { Plate, dots_across, dots_down }
 
@@ -106,6 +107,8 @@ fn draw_truth(
   tree_column = name_column + names.max_length + 1
   title = " True ancestry "
   frame.put(tree_column + layout.tree_width + 1 - title.size, 0, title, palette.heading)
+  arrows = footer.hints([("←→", "false families")])
+  frame.put_row(tree_column + layout.tree_width + 1 - tui.row_width(arrows), 1, arrows)
   pens = List.filled(truth.forks.size, Pen { style: palette.brass })
   frame.put_frame(
     tree_column,

@@ -2,6 +2,7 @@
 import extra/tui { Frame, Run, Style }
 import /src/anatomy/looks { Trait }
 import /src/ancestry { Species }
+import ./footer
 import ./palette
 import ./portrait
 
@@ -12,6 +13,8 @@ pub fn draw(edit frame: Frame, species: Species, is_revealed: Bool) {
   inks = portrait.natural_inks(species.looks)
   portrait.engrave(species.looks, portrait_rows, 0.0, inks).print(edit frame, 1, 1)
 
+  way_out = footer.hints([("esc", "drop")])
+  frame.put_row(frame.columns - tui.row_width(way_out), 0, way_out)
   frame.put_row(1, 0, [
     Run { text: species.name, style: Style { ..inks.shell, bold: true } },
     Run { text: " lives {species.home.place}" },

@@ -23,6 +23,7 @@ test "any card is whole, with the longest names and dates" (forms: [Form; 6], ho
   for size in [(80, 7), (120, 10), (240, 20)] {
     lines = lines_of(species, size)
     expect lines[0].contains("Chrysella lives {home.place} · born in 9999006 of Silphella")
+    expect lines[0].contains(" esc drop")
     for at, kind in Trait.all {
       expect lines.any(line => {
         line.contains(" {beetle.feature(kind).phrase()} ")

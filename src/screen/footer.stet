@@ -5,13 +5,15 @@ import /src/app { App, Refusal }
 import /src/fossils { Record }
 import ./palette
 
+const wordy_columns = 101
+
 pub fn show(state: App, columns: Size) {
   runs = if state.typed is some(digits) {
     question(digits, state.record, columns)
   } else if state.refusal is some(refusal) {
     [Run { text: " {excuse(refusal, state.record)}", style: palette.heading }]
   } else {
-    key_list(state)
+    key_list(state, columns)
   }
 
   ui.styled_text(runs, wraps: false)
@@ -49,20 +51,23 @@ fn excuse(refusal: Refusal, record: Record) -> Text {
   }
 }
 
-fn key_list(state: App) -> List<Run> {
-  var keys: List<(Str, Str)> = [
+// There's no room here for ←→ and Esc, which are named beside the verdicts and on the card.
+fn key_list(state: App, columns: Size) -> List<Run> {
+  is_wide = columns >= wordy_columns
+  reveal_action = if is_wide { "reveal the true ancestry" } else { "reveal" }
+  hints([
     ("space", if state.is_paused { "march" } else { "pause" }),
     ("n", "next"),
-    ("1-6", "hide a trait"),
-    ("r", if state.is_revealed { "conceal" } else { "reveal the true ancestry" }),
-  ]
-
-  if state.is_revealed { keys.push(("←→", "false families")) }
-  keys.push(("q", "quit"))
-  hints(keys)
+    ("b", "back"),
+    ("g", "go to"),
+    ("1-6", if is_wide { "hide a trait" } else { "hide" }),
+    ("r", if state.is_revealed { "conceal" } else { reveal_action }),
+    ("↑↓", "pick"),
+    ("q", "quit"),
+  ])
 }
 
-fn hints(keys: [(Str, Str)]) -> List<Run> {
+pub fn hints(keys: [(Str, Str)]) -> List<Run> {
   keys.flat_map(((key, action)) => [
     Run { text: " {key}", style: palette.heading },
     Run { text: " {action} ", style: palette.faint },
