@@ -3,6 +3,7 @@ import extra/term_ui as ui
 import extra/tui { Style }
 import ./anatomy/looks { Trait }
 import ./app { App }
+import ./evolution { max_species }
 import ./screen/cabinet
 import ./screen/card
 import ./screen/footer
@@ -100,17 +101,21 @@ fn exhibits(state: App, columns: Size, rows: Size) {
     })
   }
 
+  // An inquest that's short of room borrows the rows that the table isn't using.
+  note_rows = if parade_rows >= min_parade_rows { free - parade_rows } else { free }
+  spare_rows = (max_species - state.world.population.living.size) * pitch
+  inquest = match state.findings() {
+    some(findings) => notes.inquest(findings, columns - 2, note_rows + spare_rows)
+    none => []
+  }
+
+  borrowed = (inquest.size - note_rows).clamp(0, spare_rows)
   ui.canvas(
-    height: :fixed(cabinet.height(pitch)),
+    height: :fixed(cabinet.height(pitch) - borrowed),
     (edit frame) => cabinet.draw(edit frame, state, pitch),
   )
-  ui.column(padding: (1, 0), () => field_notes(state))
-}
-
-fn field_notes(state: App) {
-  ui.with_size((columns, rows) => {
-    if state.findings() is some(findings) { notes.inquest(findings, columns, rows) }
-
+  ui.column(padding: (1, 0), () => {
+    for line in inquest { ui.styled_text(line, wraps: false) }
     ui.with_size((_, rows_left) => notes.chronicle(state.world.chronicle, rows_left))
   })
 }

@@ -265,7 +265,8 @@ fn cabinet_rows(screen: Str) -> List<List<Char>> {
   lines = screen.lines()
   heading = lines.find_where(line => line.contains("The classifier")) else panic("it's shown")
   height = cabinet.height(if lines.size > roomy_rows { 2 } else { 1 })
-  lines[heading + 1..heading + height].map(line => line.pad_end(200).char_list())
+  end = lines.find_where(line => line.contains("False family")) else lines.size
+  lines[heading + 1..min(heading + height, end)].map(line => line.pad_end(200).char_list())
 }
 
 // Returns each family of the leftmost tree, with the glyph at its fork.
@@ -347,7 +348,10 @@ test "the notes and the underlines tell of the lookalikes that were found, and n
     focused = findings.focused() else continue
     mistake = focused.mistake
     notes_shown = screen.cut_text("False family").1 else panic("a family is false")
-    [_, kin, blame, ..] = notes_shown.lines() else panic("the notes have three rows")
+    [_, kin, _, ..] = notes_shown.lines() else panic("the notes have three rows")
+    blame = notes_shown.lines()
+      .filter(line => line.contains("ookalike") or line.contains("Others"))
+      .join(" ")
     expect kin.contains("ancestor, {mistake.nearest.name},") and kin.contains(mistake.left_out[0])
     expect blame.contains("No lookalike") == mistake.lookalikes.is_empty()
     lookalike_counts.add(mistake.lookalikes.size)
@@ -661,4 +665,31 @@ test "every key is named on the screen whenever it does something" {
 
   expect visitor.press("g").contains("0-9 type  enter furthest  esc cancel")
   expect visitor.press("1").contains("backspace erase  enter go  esc cancel")
+}
+
+test "the notes use the table's spare rows to date both lookalikes" {
+  var visitor = paused(5)
+  screen = visitor.press("nnnnnnnr")
+  expect screen.contains("generation 37 · 8 species") and screen.contains("False family 1 of 1")
+  expect screen.contains("spade legs arose separately in generations 17 and 28")
+  expect screen.contains("a crown of horns arose separately in generations 31 and 34")
+}
+
+test "at 80 by 24, no row is empty while a note is cut, and no note covers a species" {
+  var visitor = paused(each(2, 5)), cut = 0, wrapped = 0
+  _ = visitor.press("r")
+  for _ in 0..60 {
+    screen = visitor.press("n{right_arrow}")
+    below = below_the_parade(screen)
+    expect not below.contains("…") and screen.lines()[23].contains("q quit")
+    expect drawn_families(screen).size == visitor.state.world.population.living.size - 1
+    if below.contains(" more") or below.contains("that arose separately") {
+      expect not below.lines().any(line => line.is_blank())
+      cut += 1
+    }
+
+    if below.contains("\n     and ") { wrapped += 1 }
+  }
+
+  expect cut > 0 and wrapped > 0
 }

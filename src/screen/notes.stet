@@ -26,75 +26,108 @@ pub fn chronicle(entries: [Entry], rows: Size) {
   }
 }
 
-// Explains the false family that has the focus. It takes three rows, and says more if there's room.
-pub fn inquest(findings: Report, columns: Size, rows: Size) {
+pub type Line = List<Run>
+
+// Explains the false family that has the focus. It takes three rows, and as many more of `rows` as
+// it needs to say everything.
+pub fn inquest(findings: Report, columns: Int, rows: Int) -> List<Line> {
   if findings.verdicts.is_empty() {
-    return ui.label("There are no families yet: the founder is the only species.")
+    return [[Run { text: "There are no families yet: the founder is the only species." }]]
   }
 
-  family = findings.focused() else return ui.label(
-    "✓ Every family is true. The classifier hasn't been fooled, for now.",
-    style: palette.correct,
-  )
+  family = findings.focused() else {
+    text = "✓ Every family is true. The classifier hasn't been fooled, for now."
+    return [[Run { text, style: palette.correct }]]
+  }
 
   mistake = family.mistake
   title = "✗ False family {findings.focus + 1} of {findings.false_families.size}: "
-  ui.label(with_list(title, family.members, columns), style: palette.accused)
-  ui.label(
-    with_list(
-      "  Their nearest ancestor, {mistake.nearest.name}, also gave rise to ",
-      mistake.left_out,
-      columns,
-    )
-  )
+  kin = "  Their nearest ancestor, {mistake.nearest.name}, also gave rise to "
+  notes = [
+    Note { start: [Run { text: title, style: palette.accused }], items: family.members },
+    Note { start: [Run { text: kin }], items: mistake.left_out },
+  ] + blame(mistake.lookalikes, columns, max(rows - 2, 1))
 
-  if mistake.lookalikes.is_empty() {
-    ui.label("  No lookalike made this join: any likeness that it saw was inherited.")
-  } else if mistake.lookalikes.size > rows - 2 {
-    phrases = mistake.lookalikes.map(alike => alike.feature.phrase())
-    ui.label(with_list("  Lookalikes that arose separately: ", phrases, columns))
-  } else {
-    for alike in mistake.lookalikes { lookalike_line(alike, columns) }
+  // The dates get the spare rows first, and the members last, since the table shows those too.
+  var lines = List<Line>()
+  for at in reverse 0..notes.size {
+    lines = notes[at].lines(columns, rows - at - lines.size) + lines
   }
+
+  lines
 }
 
-fn lookalike_line(alike: Lookalike, columns: Size) {
-  (lead, phrase) = ("  Lookalike: ", alike.feature.phrase())
-  runs: List<Run> = [
-    Run { text: lead },
-    Run { text: phrase, style: palette.accused_lookalike },
-    Run { text: how_it_arose(alike.arose_in, columns - lead.size - phrase.size) },
-  ]
+// Returns at most `rows` notes. Each dates one lookalike, unless the last has to list the rest.
+fn blame(lookalikes: [Lookalike], columns: Int, rows: Size) -> List<Note> {
+  if lookalikes.is_empty() {
+    text = "  No lookalike made this join: any likeness that it saw was inherited."
+    return [Note { start: [Run { text }], items: [] }]
+  }
 
-  ui.styled_text(runs, wraps: false)
+  if lookalikes.size <= rows { return lookalikes.map(alike => how_it_arose(alike, columns)) }
+  text = if rows == 1 {
+    "  Lookalikes that arose separately: "
+  } else {
+    "  Others that arose separately: "
+  }
+
+  rest = Note {
+    start: [Run { text }],
+    items: lookalikes[rows - 1..].map(alike => alike.feature.phrase()),
+  }
+
+  lookalikes[..rows - 1].map(alike => how_it_arose(alike, columns)) + [rest]
 }
 
 // Dates get longer as a run goes on, and the wording gives way before they do.
-fn how_it_arose(generations: [Int], columns: Int) -> Text {
-  dates = generations.map(generation => "{generation}")
-  in_full = " arose separately in generations {prose_list(dates)}"
-  if in_full.size <= columns { return in_full }
-  with_list(" arose in generations ", dates, columns)
-}
-
-// Ends a line with as many of the items as fit, and a count of the rest.
-fn with_list(start: Str, items: [Text], columns: Int) -> Text {
-  var line = "{start}{prose_list(items)}"
-  for shown in reverse 1..items.size {
-    if line.char_count() <= columns { break }
-    line = "{start}{items[..shown].join(", ")} and {items.size - shown} more"
+fn how_it_arose(alike: Lookalike, columns: Int) -> Note {
+  var note = Note {
+    start: [
+      Run { text: "  Lookalike: " },
+      Run { text: alike.feature.phrase(), style: palette.accused_lookalike },
+      Run { text: " arose separately in generations " },
+    ],
+    items: alike.arose_in.map(generation => "{generation}"),
   }
 
-  line
+  if note.wrapped(note.items.size, columns).size > 1 {
+    note.start[2].text = " arose in generations "
+  }
+
+  note
 }
 
-fn prose_list(items: [Text]) -> Text {
-  if items.size < 2 { return items.join("") }
-  "{items[..items.size - 1].join(", ")} and {items[items.size - 1]}"
+// A sentence that ends with a list, which is in the style of the last run before it.
+data Note { start: Line, items: List<Text> }
+
+// Lists as many of the items as fit, and counts the rest. If none do, it takes one row all the
+// same, and runs off the edge.
+fn Note.lines(self, columns: Int, rows: Int) -> List<Line> {
+  for listed in reverse 1..=@items.size {
+    lines = @wrapped(listed, columns)
+    if lines.size <= max(rows, 1) { return lines }
+  }
+
+  @wrapped(min(@items.size, 1), Int.max_value())
 }
 
-expect with_list("> ", ["Dorcella", "Troxella", "Vespella"], 33)
-  == "> Dorcella, Troxella and Vespella"
+// Lists this many of the items, on as many lines as that takes. No item is broken in two.
+fn Note.wrapped(self, listed: Size, columns: Int) -> List<Line> {
+  var items = copy @items[..listed], lines = List<Line>(), line = copy @start
+  if listed < @items.size { items.push("{@items.size - listed} more") }
+  style = @start[@start.size - 1].style
+  for at, item in items {
+    comma = if at < items.size - 2 { "," } else { "" }
+    lead = if at == 0 { "" } else if at == items.size - 1 { " and " } else { " " }
+    piece = Run { text: "{lead}{item}{comma}", style }
+    if at > 0 and tui.row_width(line) + piece.text.size > columns {
+      lines.push(replace(edit line, [Run { text: "   " }]))
+    }
 
-expect with_list("> ", ["Dorcella", "Troxella", "Vespella"], 30) == "> Dorcella and 2 more"
+    line.push(piece)
+  }
+
+  lines + [line]
+}
+
 expect describe(:died("Troxa", :dunes)) == "Troxa dies out on the dunes †"

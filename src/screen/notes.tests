@@ -6,7 +6,7 @@ import /src/names
 import /src/report { FalseFamily }
 import /src/verdict { Mistake }
 
-// What's left for the notes at 80 by 24.
+// What's left for the notes at 80 by 24, when the table is full.
 const width = 78
 const height = 3
 
@@ -21,7 +21,7 @@ fn longest_names(initial: Str, count: Size) -> List<Text> {
 }
 
 // Returns the notes on a false family with these lookalikes, and names that are as long as can be.
-fn notes_on(members: Size, lookalikes: List<Lookalike>) -> List<Text> {
+fn notes_on(members: Size, lookalikes: List<Lookalike>, rows: Size = height) -> List<Text> {
   mistake = Mistake {
     nearest: Ancestor { name: longest_names("N", 1)[0], split_in: 1 },
     left_out: longest_names("L", max_species - members),
@@ -30,13 +30,12 @@ fn notes_on(members: Size, lookalikes: List<Lookalike>) -> List<Text> {
 
   family = FalseFamily { fork: 0, members: longest_names("M", members), mistake }
   findings = Report { verdicts: [:mistaken(mistake)], false_families: [family], focus: 0 }
-  var session = ui.Session.new((width, height))
-  frame = session.render((edit provider) => with ui.View = edit provider {
-    inquest(findings, width, height)
-  })
-
-  frame.text().lines().map(line => "{line.trim_end()}")
+  lines = inquest(findings, width, rows)
+  expect lines.size <= rows and lines.all(line => tui.row_width(line) <= width)
+  lines.map(text_of)
 }
+
+fn text_of(line: Line) -> Text { line.map(run => run.text).join("") }
 
 // The line ends with all of these items, or with the first few and a count of the rest.
 fn tells_of(line: Str, items: [Text]) -> Bool {
@@ -67,6 +66,35 @@ test "a false family's members, relatives and lookalikes are whole or counted" {
   expect tells_of(lines[0], longest_names("M", count))
   expect tells_of(lines[1], longest_names("L", max_species - count))
   expect tells_of(lines[2], found.map(feature => feature.phrase()))
+}
+
+test "a list wraps if it has the rows, and otherwise counts what doesn't fit" {
+  note = Note { start: [Run { text: "> " }], items: ["Dorcella", "Troxella", "Vespella"] }
+  expect note.lines(33, 1).map(text_of) == ["> Dorcella, Troxella and Vespella"]
+  expect note.lines(30, 1).map(text_of) == ["> Dorcella and 2 more"]
+  expect note.lines(30, 2).map(text_of) == ["> Dorcella, Troxella", "    and Vespella"]
+  expect note.lines(15, 1).map(text_of) == ["> Dorcella and 2 more"]
+}
+
+test "nothing is left undated or counted until every row is used" {
+  (members, rows) = (each(2..max_species), each(3..=6))
+  for count in 0..=6 {
+    for dates in [2, 9] {
+      arose_in = List.filled_by(dates, at => 300_000 + at)
+      found = features.sorted_by(feature => -feature.phrase().size)[..count]
+      lines =
+        notes_on(members, found.map(feature => Lookalike { feature, bearers: [], arose_in }), rows)
+      told = lines.join(" ")
+      is_whole = told.count("3000") == count * dates
+        and longest_names("M", members).all(name => told.contains(name))
+        and longest_names("L", max_species - members).all(name => told.contains(name))
+      expect is_whole or lines.size == rows
+      expect told.count("Lookalike: ") == if count <= rows - 2 { count } else { rows - 3 }
+      if count > rows - 2 {
+        expect tells_of(lines[rows - 1], found[rows - 3..].map(feature => feature.phrase()))
+      }
+    }
+  }
 }
 
 test "each event of the chronicle fits on its line, however long the run" {
