@@ -693,3 +693,14 @@ test "at 80 by 24, no row is empty while a note is cut, and no note covers a spe
 
   expect cut > 0 and wrapped > 0
 }
+
+test "where there's no room for threads, a rule parts the traits from the true tree's names" {
+  var visitor = Visitor(5, each((80, 24), (95, 40)))
+  expect not visitor.press(" ").contains("║")
+  screen = visitor.press("r")
+  for species in visitor.state.world.population.living {
+    traits = Trait.all.map(kind => species.looks.feature(kind).word()).join(" ")
+    expect squeezed(screen).contains("{species.name} {traits} ║ ")
+    expect screen.contains("  ║ {species.name} ")
+  }
+}

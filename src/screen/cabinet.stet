@@ -16,6 +16,8 @@ import ./plate { Plate, dots_across, dots_down }
 const heading_rows = 2
 const name_width = names.max_length + 2
 const home_width = 12
+const narrow_gutter = 3
+const wide_gutter = 9
 const min_tree_width = max_species - 1
 const max_tree_width = 45
 
@@ -23,17 +25,18 @@ const max_tree_width = 45
 pub fn height(pitch: Size) -> Size { heading_rows + (max_species - 1) * pitch + 1 }
 
 // From left to right, a row has the classifier's tree, a name and the traits. Then comes the home,
-// or once the truth is revealed, a thread to the name in the true tree.
-data Layout { margin: Size, tree_width: Size, trait_width: Size, thread_width: Size, pitch: Size }
+// or once the truth is revealed, a gutter and the name in the true tree. A wide gutter has threads
+// across it, and a narrow one a rule down it.
+data Layout { margin: Size, tree_width: Size, trait_width: Size, gutter: Size, pitch: Size }
 
 fn Layout.new(columns: Size, pitch: Size, is_revealed: Bool) -> Layout {
   trait_width = if columns >= 120 { 8 } else { 6 }
-  thread_width = if columns >= 96 { 9 } else { 0 }
-  (trees, tail) = if is_revealed { (2, thread_width + name_width - 1) } else { (1, home_width) }
+  gutter = if columns >= 96 { wide_gutter } else { narrow_gutter }
+  (trees, tail) = if is_revealed { (2, gutter + name_width - 1) } else { (1, home_width) }
   spare = columns - name_width - trait_count * trait_width - tail
   tree_width = ((spare - 2) / trees).clamp(min_tree_width, max_tree_width)
   margin = max((spare - trees * tree_width) / 2, 0)
-  Layout { margin, tree_width, trait_width, thread_width, pitch }
+  Layout { margin, tree_width, trait_width, gutter, pitch }
 }
 
 fn Layout.name_column(self) -> Size { @margin + @tree_width + 1 }
@@ -103,7 +106,7 @@ fn draw_truth(
   findings: Report?,
   layout: Layout,
 ) {
-  name_column = layout.after_traits() + layout.thread_width
+  name_column = layout.after_traits() + layout.gutter
   tree_column = name_column + names.max_length + 1
   title = " True ancestry "
   frame.put(tree_column + layout.tree_width + 1 - title.size, 0, title, palette.heading)
@@ -116,7 +119,7 @@ fn draw_truth(
     branches.draw(truth, pens, layout.tree_width, layout.pitch, :right),
   )
 
-  var threads = Plate(max(layout.thread_width - 1, 0), frame.rows)
+  var threads = Plate(wide_gutter - 1, frame.rows)
   for at, species in listed {
     place = truth.leaves.find(species.name) else panic("both trees have the same leaves")
     frame.put(name_column, layout.row(place), species.name, name_style(species, findings))
@@ -129,7 +132,10 @@ fn draw_truth(
     )
   }
 
-  threads.print(edit frame, layout.after_traits(), 0)
+  if layout.gutter == wide_gutter { return threads.print(edit frame, layout.after_traits(), 0) }
+  for row in layout.row(0)..=layout.row(listed.size - 1) {
+    frame.put(layout.after_traits() + 1, row, "║", palette.brass)
+  }
 }
 
 // The classifier inks its tree in one join at a time.
