@@ -11,8 +11,8 @@ pub const busy = Style { color: :cyan, bold: true }
 pub const correct = Style { color: :green }
 pub const mistaken = Style { color: :red }
 pub const accused = Style { color: :red, bold: true }
-pub const lookalike = Style { color: :yellow, underline: true }
-pub const accused_lookalike = Style { color: :yellow, reverse: true }
+pub const lookalike = Style { color: :numbered(163), underline: true }
+pub const accused_lookalike = Style { color: :numbered(163), reverse: true }
 
 pub table of_shell(shell: Shell) -> Style {
   :jade  => Style { color: :numbered(36) }
