@@ -47,8 +47,14 @@ fn girth(body: Body, x: F64) -> F64 {
     :round => 7.4 * arch((x + 4.5) / 8.2)
     :slim => 3.9 * arch((x + 5.0) / 13.5)
     :drop => min(6.5 * arch((x + 2.5) / (if x > -2.5 { 6.0 } else { 13.0 })), (x + 16.5) * 0.6)
-    :boxy => if x > -13.5 { 5.3 } else { -1.0 }
+    :boxy => max(squared_case(x), 3.2 * arch((x + 12.0) / 4.2))
   }
+}
+
+// A clown beetle's wing case has straight sides and rounded corners, and stops short of the tail.
+fn squared_case(x: F64) -> F64 {
+  corner = arch(max((x + 5.0).abs() - 4.0, 0.0) / 3.6)
+  if corner < 0.0 { corner } else { 2.8 + 3.6 * corner }
 }
 
 fn arch(along: F64) -> F64 {

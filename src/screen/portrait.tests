@@ -23,3 +23,9 @@ test "every kind of leg moves" {
   forms: [Form; 6] = [0, 0, each(0..5), 1, 0, 0]
   expect picture(forms, 6, -1.0) != picture(forms, 6, 1.0)
 }
+
+test "a boxy body has straight sides, but round shoulders and a narrow tail" {
+  side = girth(:boxy, -5.0)
+  expect girth(:boxy, -1.0) == side and girth(:boxy, -9.0) == side
+  expect 0.0 < girth(:boxy, 2.0) < side - 1.0 and 0.0 < girth(:boxy, -14.0) < side / 2.0
+}
