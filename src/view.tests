@@ -704,3 +704,17 @@ test "where there's no room for threads, a rule parts the traits from the true t
     expect screen.contains("  ║ {species.name} ")
   }
 }
+
+test "any journey can be drawn on a screen of any size, and leaves the world as it would have been" (
+  seed: Int,
+  columns: u8,
+  rows: u8,
+  choices: [u8; 12],
+) {
+  keys = ["n", "b", "r", "3", "g", "g0\r", "g2\r", "g\r", "\r", escape, up_arrow, down_arrow]
+  var visitor = Visitor(seed, (columns, rows / 4)), left_alone = World.founded(seed)
+  for choice in choices { _ = visitor.press(keys[choice % keys.size]) }
+  for _ in 0..visitor.state.world.generation { left_alone = left_alone.next() }
+  expect visitor.state.world.population.living == left_alone.population.living
+  expect visitor.state.world.chronicle == left_alone.chronicle
+}

@@ -34,7 +34,23 @@ fn main() {
   wait_for(terminal, edit screen, "░░░░░")
   terminal.add("r".bytes)
   wait_for(terminal, edit screen, "True ancestry")
+
+  // Fill the record, and cross the whole of it both ways.
+  for hundreds in 1..=11 {
+    terminal.add("n".repeat(100).bytes)
+    wait_for(terminal, edit screen, "generation {31 + 100 * hundreds} ")
+  }
+
+  terminal.add("\x1b[Bg".bytes)
+  wait_for(terminal, edit screen, "(131 to 1131)")
+  terminal.add("131\rb".bytes)
+  wait_for(terminal, edit screen, "The record starts here")
+  wait_for(terminal, edit screen, "generation 131 of 1131")
+  terminal.add("g\r".bytes)
+  wait_for(terminal, edit screen, "generation 1131 · ")
+  wait_for(terminal, edit screen, "born in")
   terminal.add("q".bytes)
+  wait_for(terminal, edit screen, "seed ")
 
   // Read to the end, since it can't end while the terminal's buffer is full.
   while tasks.limit_waits(10s, () => terminal.next()) is not none {}
