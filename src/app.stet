@@ -20,7 +20,8 @@ const prehistory = 30
 pub type Refusal = at_the_start | outside_the_record
 
 pub type App {
-  pub readonly record: Record,
+  // The screen copies its state at each event, and this keeps the record out of that.
+  pub readonly record: Frozen<Record>,
   // The generation that's shown.
   pub readonly world: World,
   // How far the present generation has run.
@@ -63,7 +64,7 @@ pub fn App.new(seed: Int) -> App {
   var record = Record(seed)
   for _ in 0..prehistory { record.extend() }
   world = record.world_in(prehistory)
-  App { parade: Parade(world.population), world, record }
+  App { parade: Parade(world.population), world, record: Frozen.of(record) }
 }
 
 pub fn App.tick(edit self) {
@@ -92,7 +93,7 @@ pub fn App.step(edit self) {
 fn App.next_generation(edit self) {
   claim identical(@world, (old @world).next()) and @ticks == 0
 
-  if @world.generation == @record.furthest() { @record.extend() }
+  if @world.generation == @record.furthest() { @record.edit_value(record => record.extend()) }
   @turn_to(@world.generation + 1)
   @parade.refresh(@world.population)
 }

@@ -4,7 +4,7 @@ import ./evolution { Entry, World }
 // How many generations are kept before the furthest.
 pub const depth = 1000
 
-// The oldest world comes first. They're frozen because the screen copies its state at each event.
+// The oldest world comes first. They're frozen so that a copy of the record can share them.
 pub type Record { pub readonly seed: Int, worlds: List<Frozen<World>> }
   // It's always full, back to generation 0 at most, and never fuller.
   claim @worlds.last() is some(last) and @worlds.size == min(last.generation, 1000) + 1

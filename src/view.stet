@@ -37,16 +37,20 @@ pub fn show(edit state: App) {
     or state.is_paused == (old state.is_paused or App.step_back called or App.ask called)
 
   if not state.is_paused and ui.every("tick", tick_time) { state.tick() }
-  ui.intercept_keys(event => {
-    if event is :key(_, _) { state.dismiss_refusal() }
-    false
-  })
-
+  if state.refusal is not none { dismiss_at_any_key(edit state) }
   if state.typed is none { handle_keys(edit state) } else { handle_question(edit state) }
 
   title_line(state)
   ui.with_size((columns, rows) => exhibits(state, columns, rows))
   ui.with_size(height: :fixed(1), (columns, _) => footer.show(state, columns))
+}
+
+// The key still does its job, in another pass. That's too slow to ask of every key.
+fn dismiss_at_any_key(edit state: App) {
+  ui.intercept_keys(event => {
+    if event is :key(_, _) { state.dismiss_refusal() }
+    false
+  })
 }
 
 fn handle_keys(edit state: App) {
