@@ -41,7 +41,7 @@ pub type App {
 }
   // A generation is the same however it was reached.
   claim @record.has(@world.generation)
-  claim fossils.is_from(@world, @record.seed, @world.generation)
+  claim identical(@world, fossils.left_to_run(@record.seed, @world.generation))
   claim every method { @record.seed == old @record.seed }
   claim every method {
     @record.furthest() == max((old @record).furthest(), @world.generation)

@@ -25,7 +25,7 @@ pub type Event =
   | died(name: Text, home: Habitat)
 
 // This event, and nothing else, turned the earlier population into the later.
-spec fn Event.explains(self, earlier: Population, later: Population, generation: Int) -> Bool {
+pub spec fn Event.explains(self, earlier: Population, later: Population, generation: Int) -> Bool {
   any index, subject in earlier.living {
     match self {
       :split(parent, stayer, wanderer) => subject.name == parent
@@ -78,6 +78,13 @@ pub fn World.founded(seed: Int) -> World {
   World { population: Population(founder), rng }
 }
 
+// The population has changed by just the event that the chronicle tells of, under its true date.
+pub spec fn World.follows(self, earlier: World) -> Bool {
+  @chronicle.last() is some(entry)
+    and entry.generation == @generation
+    and entry.event.explains(earlier.population, @population, @generation)
+}
+
 // Returns the world one generation later.
 pub fn World.next(self) -> World uses nothing {
   // The screen undoes a tick that panics, so a panic here would stop the parade for good.
@@ -86,10 +93,7 @@ pub fn World.next(self) -> World uses nothing {
   claim result.generation == @generation + 1
   claim result.population.living.size >= min(@population.living.size + 1, min_species)
 
-  // The record changes by just the event that the chronicle tells of, under its true date.
-  claim result.chronicle.last() is some(entry)
-    and entry.generation == result.generation
-    and entry.event.explains(@population, result.population, result.generation)
+  claim result.follows(self)
 
   generation = @generation.checked_add(1) else count_is_full()
   var population = copy @population, rng = @rng

@@ -9,14 +9,12 @@ pub type Record { pub readonly seed: Int, worlds: List<Frozen<World>> }
   // It's always full, back to generation 0 at most, and never fuller.
   claim @worlds.last() is some(last) and @worlds.size == min(last.generation, 1000) + 1
   claim every at, world in @worlds { world.generation == @worlds[0].generation + at }
-  claim every world in @worlds { is_from(world.value, @seed, world.generation) }
+  claim every world in @worlds { identical(world.value, left_to_run(@seed, world.generation)) }
+  claim every at in 1..@worlds.size { @worlds[at].follows(@worlds[at - 1].value) }
 
-// This is the world that the seed gives after so many generations, if it's simply left to run.
-pub spec fn is_from(world: World, seed: Int, generations: Int) -> Bool {
-  if generations <= 0 { return identical(world, World.founded(seed)) }
-  any earlier: World {
-    is_from(earlier, seed, generations - 1) and identical(world, earlier.next())
-  }
+// The world that the seed gives after so many generations, if it's simply left to run.
+pub spec fn left_to_run(seed: Int, generations: Int) -> World {
+  if generations <= 0 { World.founded(seed) } else { left_to_run(seed, generations - 1).next() }
 }
 
 // Returns a record of generation 0 alone.
@@ -38,7 +36,7 @@ pub fn Record.has(self, generation: Int) -> Bool { @start() <= generation <= @fu
 pub fn Record.world_in(self, generation: Int) -> read World {
   require @has(generation)
 
-  claim result.generation == generation and is_from(result, @seed, generation)
+  claim result.generation == generation and identical(result, left_to_run(@seed, generation))
 
   @worlds[generation - @start()].value
 }
@@ -46,6 +44,13 @@ pub fn Record.world_in(self, generation: Int) -> read World {
 // Returns what turned this generation into the next.
 pub fn Record.event_after(self, generation: Int) -> read Entry {
   require @start() <= generation < @furthest()
+
+  claim result.generation == generation + 1
+  claim result.event.explains(
+    @world_in(generation).population,
+    @world_in(generation + 1).population,
+    generation + 1,
+  )
 
   @world_in(generation + 1).chronicle.last() else panic("something happens in every generation")
 }
