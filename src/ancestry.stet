@@ -148,6 +148,41 @@ pub spec fn Population.is_family_of(self, elder: Ancestor, family: [Text]) -> Bo
   }) and every at, species in @living { family.has(species.name) == @history[at].has(elder) }
 }
 
+pub spec fn Population.is_alive(self, name: Text) -> Bool {
+  any species in @living { species.name == name }
+}
+
+// The species called `name` here is the one that was called `was` earlier, or descends from it.
+// This goes by every ancestor that each ever had, so a namesake won't do.
+pub spec fn Population.continues(self, name: Text, earlier: Population, was: Text) -> Bool {
+  @is_alive(name) and earlier.is_alive(was) and every i, before in earlier.living {
+    every j, after in @living {
+      if before.name == was and after.name == name {
+        leads_to(earlier.history[i], was, @history[j], name)
+      }
+    }
+  }
+}
+
+spec fn leads_to(past: [Ancestor], was: Text, line: [Ancestor], name: Text) -> Bool {
+  past.size <= line.size
+    and (every at in 0..past.size { line[at] == past[at] })
+    and was == if line.size == past.size { name } else { line[past.size].name }
+}
+
+pub proof fn a_line_carries_on(
+  first: Population,
+  a: Text,
+  second: Population,
+  b: Text,
+  third: Population,
+  c: Text,
+) {
+  require second.continues(b, first, a), third.continues(c, second, b)
+
+  claim third.continues(c, first, a)
+}
+
 // These three say all that one event does to the living, and to the origins of their forms.
 pub spec fn Population.follows_split(
   self,

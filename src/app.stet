@@ -54,6 +54,24 @@ pub type App {
     identical(@world, old @world) and @ticks == old @ticks
   }
 
+  // The pick is always a living species, and only the arrows can take it off its true line.
+  claim if @pick is some(pick) { @world.population.is_alive(pick.name) }
+  claim every method except [move_pick] {
+    if @pick is some(pick) {
+      (old @pick) is some(was) and picking.is_on_line(old @world, was.name, @world, pick.name)
+    }
+  }
+
+  // It's dropped only by the user, or when its line meets a death.
+  claim every method except [drop_pick] {
+    if (old @pick) is some(was) and @pick is none {
+      picking.dies_on_the_way(@record, old @world.generation, was.name, @world.generation)
+    }
+  }
+
+  // Picking doesn't pause.
+  claim every method except [toggle_pause, step_back, ask] { @is_paused == old @is_paused }
+
   // A trait stays hidden, and the truth concealed, until the user says otherwise.
   claim every method except [toggle_hidden] { @hidden == old @hidden }
   claim every method except [toggle_reveal] { @is_revealed == old @is_revealed }
@@ -215,12 +233,20 @@ pub fn App.move_pick(edit self, direction: Direction) {
     :down => (current else -1) + 1
   }
 
-  @pick = Pick { name: names[row.floor_mod(names.size)] }
+  chosen = names[row.floor_mod(names.size)]
+  prove names.count(name => name == chosen) > 0
+  prove @world.population.living.count(species => species.name == chosen) > 0
+  @pick = Pick { name: chosen }
 }
 
 pub fn App.drop_pick(edit self) { @pick = none }
 
 pub fn App.picked(self) -> read Species? {
+  claim (result is none) == (@pick is none)
+  claim if result is some(species) {
+    @world.population.living.has(species) and @pick?.name == species.name
+  }
+
   pick = try @pick
   @world.population.named(pick.name)
 }
@@ -278,6 +304,14 @@ pub fn App.proposal(self) -> Tree {
   claim every fork in result.forks { fork.has_two_sides() }
 
   classifier.classify(classifier.mask(@world.population.specimens(), @hidden))
+}
+
+// Whatever their users did on the way, two visits to one generation of one seed find the same
+// world.
+pub proof fn the_way_there_makes_no_difference(a: App, b: App) {
+  require a.record.seed == b.record.seed and a.world.generation == b.world.generation
+
+  claim identical(a.world, b.world)
 }
 
 // Two worlds whose living beetles are alike get the same tree, whatever their histories.

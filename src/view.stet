@@ -36,6 +36,16 @@ pub fn show(edit state: App) {
   claim App.toggle_pause called
     or state.is_paused == (old state.is_paused or App.step_back called or App.ask called)
 
+  // While it asks for a generation, no key acts on anything else.
+  claim if (old state.typed) is not none {
+    not (App.step called
+        or App.step_back called
+        or App.toggle_pause called
+        or App.move_focus called)
+      and not (App.move_pick called or App.drop_pick called or ui.quit called)
+      and (state.hidden, state.is_revealed) == (old state.hidden, old state.is_revealed)
+  }
+
   if not state.is_paused and ui.every("tick", tick_time) { state.tick() }
   if state.refusal is not none { dismiss_at_any_key(edit state) }
   if state.typed is none { handle_keys(edit state) } else { handle_question(edit state) }
