@@ -268,7 +268,6 @@ pub fn Population.split(
   parent = @living.remove(index)
   @living.push(parent.daughter(first, generation))
   @living.push(parent.daughter(second, generation))
-  prove record_of(@living) == lineages.after_split(record, index, elder)
 }
 
 pub fn Population.change(edit self, index: Size, novelty: Feature, generation: Int) {

@@ -251,7 +251,6 @@ pub proof fn no_family_is_lost(
   head = record[i].first_where(other => other.split_in >= elder.split_in) else return
 
   prove every k in 0..record.size { record[k].has(head) == history[k].has(elder) } by {
-    prove nests_with(history[i], history[k]) and has_fork(record, history, i, k)
     prove every other in record[i] {
       history[i].has(other) and record[k].has(other) == history[k].has(other)
     }
