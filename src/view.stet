@@ -83,7 +83,9 @@ fn handle_keys(edit state: App) {
 fn handle_question(edit state: App) {
   if ui.is_pressed(:enter) { state.answer() }
   if ui.is_pressed(:escape) { state.cancel_question() }
-  if ui.is_pressed(:backspace) { state.erase_digit() }
+
+  // Some terminals send Backspace as Ctrl-H.
+  if ui.is_pressed(:backspace) or ui.is_pressed(:char('h'), mods: :ctrl) { state.erase_digit() }
 
   // Taking every other key but Ctrl-C keeps even Ctrl-Z from acting.
   ui.on_event(event => {

@@ -499,6 +499,7 @@ test "g pauses and asks, and then only digits, Backspace, Enter and Esc act" {
   expect screen.contains("generation 17 of 30") and not visitor.session.has_quit()
   expect visitor.state.hidden.is_empty()
   expect visitor.press("g3{escape}") == screen
+  expect visitor.press("g123\x08\r").contains("generation 12 of 30")
   expect visitor.press("g{backspace}\r").contains("generation 30 · ")
   expect visitor.press("g{"0".repeat(30)}27\r").contains("generation 27 of 30")
 }
