@@ -44,7 +44,8 @@ None.
   until the next key.
 - After b or g moves, the generation has its full five seconds, and the parade has only its living
   species. Going to the generation that's shown changes nothing. Hidden traits and the reveal stay.
-- While g asks, only digits, Backspace, Enter, Esc and Ctrl-C act. Enter alone goes to the furthest.
+- While g asks, only digits, Backspace (or Ctrl-H), Enter, Esc and Ctrl-C act. Enter alone goes to
+  the furthest.
 - ↓ starts at the table's top row and ↑ at its bottom, and both go round. Picking never pauses, and
   hiding a trait keeps the same species picked.
 - Back past a birth, the pick passes to the parent. Forward through a split, it passes to the
@@ -52,7 +53,8 @@ None.
   home. A jump acts as its steps would. A pick that has died out is dropped, even if you go back.
 - The card gives a birth, a parent and where each form arose only while the truth is revealed. Those
   may be older than the record, and a name there is that of the species that had it then.
-- At 80 by 24, each key is named on the screen whenever it does something.
+- At 80 by 24, the keys are named on the bottom line, but ←→ above the true tree and Esc on the card.
+- A key that comes straight after Esc is a key of its own, so Alt and a letter acts as both of those.
 - The notes take the table's spare rows before they drop a date or cut a list. A list that still
   doesn't fit ends with a count of the rest. There's no paging.
 - On a screen of under 22 rows the parade and the card are left out. Under 17 the notes can be cut,

@@ -9,47 +9,69 @@ the most similar. Sometimes it's fooled by strangers that grew alike.
     tmp/main --seed 5     # the same history every time
 
 It needs a UTF-8 terminal whose font has braille. 80 by 24 shows the parade and both trees. A larger
-one gets larger beetles, threads between the trees, and room to date more than one lookalike.
+one gets larger beetles, threads between the trees, and more room for the notes. A screen under 80 by
+24 may cut things, the specimen card included.
 
 ```text
  THE ENDLESS BEETLE CABINET  paused                   generation 32 · 7 species
    ⢀⣀    ⢀  ⢀⣀⡀ ⢰⢀⠔                   ⠒⠒⠒⠢⡀  ⢀⣤⣤⣤⣀⡀  ⡀                ⣀⡀   ⡀   ⣀
-   ⢀⣀⣉⣱⣀⣀⣀⣱⡀⢸⠛⠃ ⡜⠓⠒⠂     ⢀⣀⣈⣢⣀⣈⣒⣄⡀ ⢀⠄ ⡠⠤⠒⠊    ⠉⢉⣉⣀⣘⣄⣀⣈⣱⡀⢀⠎  ⡄        ⢀⣀⣈⣱⣀⣀⣈⣱⡀⢀⠟
-   ⢸⣿⣿⣍⡀⣈⣽⣿⡇⣾⣦⣀⣜⡴⠛⠏⠑⠄    ⢸⣭⣭⣭⣭⣭⣭⣭⡇⣶⣧⣀⣔⠁ ⢀⠤⠄    ⢸⣿⣏⣹⣧⣼⣏⣹⡇⣾⣦⣀⣜         ⢸⣿⣏⣹⣧⣼⣏⣹⡇⣾⣦
-   ⢸⣿⣿⠟⠋⠛⢿⣿⡇⣿⡿⠛⢟⢦⣀⡄⢀⠄    ⢸⠶⠶⠶⠶⠶⠶⠶⡇⣿⡿⠛⢟⠉⠉⠑⠤⠄    ⢸⣾⡟⢻⡷⢾⡟⢻⡇⣿⡿⠛⢟         ⢸⣾⡟⢻⡷⢾⡟⢻⡇⣿⡿
-   ⠘⠛⠛⢻⠒⠚⠛⢻⠃⢸⣀⡀⠈⢆⣉⣉⡁     ⠘⠛⠛⡻⠛⠛⣛⠟⠃ ⠑⠄ ⠣⠤⣀⡀     ⠘⠛⠛⢛⠗⠚⠛⢻⠃⠘⡄ ⠈⠆        ⠘⠛⠛⢻⠓⠚⠛⢻⠃⠘⣄
+    ⢀⣭⣵⠤⢤⣤⣵ ⢸⠛⠃ ⡜⠓⠒⠂      ⢀⣬⣦⣤⣬⣶⣄  ⢀⠄ ⡠⠤⠒⠊    ⠉⠉⢉⣤⣼⡤⢤⣬⣵ ⢀⠎  ⡄         ⢀⣬⣵⡤⢤⣬⣵ ⢀⠟
+  ⢠⣴⣿⣿⣅⣀⣀⣽⣿⡇⣾⣦⣀⣜⡴⠛⠏⠑⠄   ⢠⢔⣫⣭⣭⣭⣭⣭⣭⡇⣶⣧⣀⣔⠁ ⢀⠤⠄   ⢠⣴⣿⣏⣹⣷⣾⣏⣹⡇⣾⣦⣀⣜        ⢠⣴⣿⣏⣹⣷⣾⣏⣹⡇⣾⣦
+  ⠹⢿⣿⣿⠟⠛⠛⢿⣿⡇⣿⡿⠛⢟⢦⣀⡄⢀⠄   ⠱⢔⡲⠶⠶⠶⠶⠶⠶⡇⣿⡿⠛⢟⠉⠉⠑⠤⠄   ⠹⢷⣾⡟⢻⣷⣾⡟⢻⡇⣿⡿⠛⢟        ⠹⢷⣾⡟⢻⣷⣾⡟⢻⡇⣿⡿
+    ⠙⠿⢷⠤⠴⠿⢿⠁⢸⣀⡀⠈⢆⣉⣉⡁      ⠙⠿⡿⠿⠿⣿⠟⠁ ⠑⠄ ⠣⠤⣀⡀      ⠙⠿⢿⠧⠼⠿⢿⠁⠘⡄ ⠈⠆         ⠙⠿⢿⠧⠼⠿⢿⠁⠘⣄
    ⠐⠒⠉⠁  ⠐⠁ ⠘⠛⠃ ⢸⠑⢄        ⠈  ⠈       ⣀⣀⣀⡨⠂  ⠐⠿⠿⠿⠒⠊  ⠊⠁  ⠈            ⠒⠊⠁  ⠊⠁  ⠛
    Aurides ✗ spade           Gemmola             Mordomus ✗         Bombator ✗ s
- The classifier ───── 1 ─── 2 ─── 3 ─── 4 ─── 5 ─── 6 ────────── True ancestry ─
- 4 of 6 correct       horns spots legs  body  shell feelers
-      ╭─✓── Aurides   stag  ░░░░░ spade boxy  amber fan   Bombator  ───┬──╮
-   ╭──✗ ╰── Silphula  crown ░░░░░ spade boxy  amber whip  Mordomus  ───╯  ├──╮
- ╭─✗  ╰─✓── Bombator  spike ░░░░░ spade boxy  plum  short Elatella  ──────╯  ├
- ✓ │    ╰── Mordomus  bare  ░░░░░ oar   boxy  plum  short Aurides   ───┬──╮  │
- │ ╰─────── Elatella  stag  ░░░░░ stilt round amber short Silphula  ───╯  ├──╯
- ╰──────✓── Gemmola   fork  ░░░░░ stub  boxy  ruby  whip  Gemmola   ───┬──╯
-        ╰── Xylina    fork  ░░░░░ stub  drop  ruby  whip  Xylina    ───╯
+ The classifier ──── 1 ─── 2 ─── 3 ─── 4 ─── 5 ─── 6 ──────────── True ancestry
+ 4 of 6 correct      horns spots legs  body  shell feelers    ←→ false families
+     ╭─✓── Aurides   stag  ░░░░░ spade boxy  amber fan    ║ Bombator  ──┬──╮
+   ╭─✗ ╰── Silphula  crown ░░░░░ spade boxy  amber whip   ║ Mordomus  ──╯  ├──╮
+ ╭─✗ ╰─✓── Bombator  spike ░░░░░ spade boxy  plum  short  ║ Elatella  ─────╯  ├
+ ✓ │   ╰── Mordomus  bare  ░░░░░ oar   boxy  plum  short  ║ Aurides   ──┬──╮  │
+ │ ╰────── Elatella  stag  ░░░░░ stilt round amber short  ║ Silphula  ──╯  ├──╯
+ ╰─────✓── Gemmola   fork  ░░░░░ stub  boxy  ruby  whip   ║ Gemmola   ──┬──╯
+       ╰── Xylina    fork  ░░░░░ stub  drop  ruby  whip   ║ Xylina    ──╯
+
 
  ✗ False family 1 of 2: Aurides, Bombator, Mordomus and Silphula
-   Their nearest ancestor, Lampator, also gave rise to Elatella and 2 more
+   Their nearest ancestor, Lampator, also gave rise to Elatella, Gemmola
+     and Xylina
    Lookalike: spade legs arose separately in generations 17 and 28
- space march  n next  1-6 hide a trait  r conceal  ←→ false families  q quit
+ space march  n next  b back  g go to  1-6 hide  r conceal  ↑↓ pick  q quit
 ```
 
 | Key | What it does |
 |-|-|
 | Space | Pauses the parade, or lets it march on |
 | n | Skips to the next generation |
+| b | Pauses, and goes back one generation |
+| g | Pauses, and asks for a generation. Enter goes there, or alone to the furthest, and Esc cancels |
 | 1 to 6 | Hides a trait from the classifier, or shows it again |
 | r | Reveals the true ancestry, marks each proposed family ✓ or ✗, and highlights lookalike traits |
 | ← → | Chooses which false family to explain |
-| q | Quits |
+| ↑ ↓ | Picks a species in the table, and shows its card |
+| Esc | Drops the pick |
+| q | Quits, and leaves the world's seed on the terminal |
 
 Try pausing on a false family and hiding the trait that fooled the classifier. Does it do better?
 
+## The fossil record
+You can visit the furthest generation that you've reached and the 1,000 before it, back to the
+founder in generation 0 at most. Pick a species first, and the pick follows its line: back through
+its ancestors, and forward to it again. With the truth revealed, its card says where to look.
+
+```text
+ Elatella lives in the caves · born in 21 of Pimator                   esc drop
+    ⠒⠒⠤⡄  ⠐⢄  ⡠          stag horns          arose in 5 in Carabops
+      ⡠⣼⠒⣶⠢⣼ ⢰⠁  ⡄       cross bands         arose in 30 in Elatella
+     ⣼ ⣿ ⣿ ⣿⡇⣾⣦⣀⣜⡴⠛⠏⠑⠄   stilt legs          arose in 11 in Pimator
+     ⢿ ⣿ ⣿ ⣿⡇⣿⡿⠛⢟⢦⣀⡄⢀⠄   a round body        arose in 21 in Elatella
+     ⠈⠢⢿⣀⣿⡠⢿⠁⢸  ⠈⠆⠉⠉⠁    an amber shell      arose in 0 in Lampator
+    ⣀⣀⠤⠎  ⢀⠜  ⠣          short feelers       arose in 1 in Quisator
+```
+
 ## What's proved
-These hold for every call that returns. They stop at the tree and the verdicts that the screen is
-given, so all drawing is only tested.
+These hold for every call that returns. They stop at the tree, the verdicts and the species that the
+screen is given, so all drawing is only tested. They hold in the past as in the present.
 
 **The classifier**
 - Its tree depends only on which traits are hidden, and on an alphabetical list of the living
@@ -69,25 +91,43 @@ given, so all drawing is only tested.
   A trait is dated to that generation if its form really changed, and otherwise keeps its date.
 
 **Evolution**
-- Each generation follows from the one before alone. Only the timer and the n key move the world or
-  its clock, and only the space bar pauses it, so hiding a trait does neither. This takes the
-  terminal library's word for which key was pressed and when the timer beat.
-- A new generation changes neither which traits are hidden nor whether the truth is revealed.
+- Each generation follows from the one before alone. Only the timer, n, b and the Enter that answers
+  g move the world or its clock, and only the space bar, b and g pause it, so hiding a trait and
+  picking do neither. This takes the terminal library's word for which key was pressed and when the
+  timer beat.
+- A change of generation changes neither which traits are hidden nor whether the truth is revealed.
 - The beetles never all die, and a tick of the clock never panics, short of generation 2^63.
 - There are never more than ten species, nine recorded ancestors for each, 24 marchers or twelve
   events in the chronicle.
+
+**Travel and the pick**
+- However a generation is reached, it's the one that the seed gives if it's simply left to run.
+- The record has exactly the furthest generation reached and the 1,000 before it, or all since 0.
+- b goes back one generation, except at the record's start. A number in the record goes to that
+  generation, and any other moves nothing. After a move, the parade has only species then living.
+- While g asks, no key steps, marches, hides, reveals, picks or quits. Ctrl-C is the library's.
+- The pick is always a living species. When time moves, it passes only to itself, a true ancestor or
+  a true descendant, never to a namesake. It's dropped only by the user, or if it or a descendant
+  dies on the way. Which daughter it takes at a split is only tested.
+- A species has the birth, the parent and the home that the event of its birth gave it. Each form is
+  credited to the generation and the species in which its line last came by it.
 
 ## What's only tested
 - The screen shows the proposed tree, each mark on its own fork, the true tree, and the lookalikes
   with their dates. At 80 by 24 no note is cut short, and no beetle's label covers another's.
 - A false family is told its real nearest ancestor, and which relatives it left out. A plain model
   that remembers the whole history checks those, and the verdicts and lookalikes too.
+- The pick takes the daughter that leads to the species picked by arrow, or else the one that stays
+  at home. Another model of the whole history checks that, and the births and origins too.
+- The card is whole at 80 by 24, and tells no history while the truth is concealed. At that size the
+  keys are all named, and the notes drop a date or count a list only when no row is empty.
+- Three seeds have the history that they had before there was a record.
 - Each key does its job, screens of many sizes can be drawn, and the built program runs on a
   terminal.
 - The order of the parade and the look of its ghosts, and that no species has the name of an
   ancestor on record.
-- Nothing else panics. In the classifier, the verdicts and the drawing, an index or a lookup that the
-  compiler can't prove safe is checked at run time.
+- Nothing else panics. In the classifier, the verdicts, travel and the drawing, an index or a lookup
+  that the compiler can't prove safe is checked at run time.
 
 ## The code
 | In src/ | What it has |
@@ -96,5 +136,6 @@ given, so all drawing is only tested.
 | ancestry, evolution, habitat, names | What really happens |
 | lineages | The proof that the record of ancestors stays true and small |
 | verdict, report, pedigree | The classifier's tree set against the truth |
+| fossils, picking | The generations on record, and how a pick follows its line through them |
 | app, parade | The toy's state |
 | screen/, view, main | The drawing, the keys and the terminal |
