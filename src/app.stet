@@ -130,7 +130,7 @@ fn App.turn_to(edit self, generation: Int) {
 pub fn App.step_back(edit self) {
   spec is_at_start = (old @world.generation) == (old @record).start()
   claim @is_paused and @world.generation == (old @world.generation) - Int(not is_at_start)
-  claim if is_at_start { @refusal == :at_the_start }
+  claim if is_at_start { @refusal == :at_the_start } else { @parade.has_only(@world.population) }
 
   @is_paused = true
   if @world.generation == @record.start() {
@@ -159,6 +159,7 @@ pub fn App.cancel_question(edit self) { @typed = none }
 // Closes the question, and goes to the generation that was typed, or to the furthest if none was.
 pub fn App.answer(edit self) {
   claim @typed is none and @is_paused == old @is_paused
+  claim @world.generation == old @world.generation or @parade.has_only(@world.population)
   claim if (old @typed) is some(digits) {
     wanted = if digits.is_empty() { some((old @record).furthest()) } else { digits.to_int() }
     if wanted is some(generation) and (old @record).has(generation) {
@@ -182,9 +183,7 @@ fn App.go_to(edit self, generation: Int) {
   require @record.has(generation)
 
   claim @world.generation == generation and @ticks == 0 and @is_paused == old @is_paused
-  claim every marcher in @parade.marchers {
-    not marcher.is_ghost and @world.population.living.has(marcher.species)
-  }
+  claim @parade.has_only(@world.population)
 
   @turn_to(generation)
   @parade = Parade(@world.population)

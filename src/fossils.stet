@@ -31,7 +31,12 @@ pub fn Record.start(self) -> Int {
 }
 
 pub fn Record.furthest(self) -> Int { @worlds[@worlds.size - 1].generation }
-pub fn Record.has(self, generation: Int) -> Bool { @start() <= generation <= @furthest() }
+
+pub fn Record.has(self, generation: Int) -> Bool {
+  claim result == (generation >= 0 and 0 <= @furthest() - generation <= 1000)
+
+  @start() <= generation <= @furthest()
+}
 
 pub fn Record.world_in(self, generation: Int) -> read World {
   require @has(generation)

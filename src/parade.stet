@@ -19,10 +19,14 @@ pub type Parade {
   claim @marchers.size <= length
   claim @ticks < ticks_per_marcher
 
-pub fn Parade.new(population: Population) -> Parade {
-  claim every marcher in result.marchers {
+pub spec fn Parade.has_only(self, population: Population) -> Bool {
+  every marcher in @marchers {
     not marcher.is_ghost and population.living.has(marcher.species)
   }
+}
+
+pub fn Parade.new(population: Population) -> Parade {
+  claim result.has_only(population)
 
   var parade = Parade {}
   for _ in 0..length { parade.admit(population) }
