@@ -17,6 +17,8 @@ None.
 8. A generation is the same however it's reached, and a seed keeps its history from one version of
    the program to the next.
 9. The pick and its card are always true to the real ancestry. A namesake is a stranger.
+10. Once a species is picked, there's a card until Esc drops it.
+11. Going back over a death and forward again brings the same card.
 
 ## Other rules that a user would notice
 - The parade opens at generation 30 of one founder's descendants, and from generation 6 on has 7 to
@@ -50,10 +52,14 @@ None.
   hiding a trait keeps the same species picked.
 - Back past a birth, the pick passes to the parent. Forward through a split, it passes to the
   daughter that is, or leads to, the species last picked by arrow, or else to the one that stays at
-  home. A jump acts as its steps would. A pick that has died out is dropped, even if you go back.
+  home. A jump acts as its steps would.
+- A pick that dies out keeps its card, even once its death is older than the record. Its portrait
+  and its name turn gray, and the other words stay plain. No row is marked, not even a namesake's,
+  and the arrows start from the table's ends. Back before the death, it's a living pick again.
 - The card gives a birth, a parent and where each form arose only while the truth is revealed. Those
   may be older than the record, and a name there is that of the species that had it then.
 - At 80 by 24, the keys are named on the bottom line, but ←→ above the true tree and Esc on the card.
+  Where long names and dates need the card's top line, "esc drop" is shortened to "esc".
 - A key that comes straight after Esc is a key of its own, so Alt and a letter acts as both of those.
 - The notes take the table's spare rows before they drop a date or cut a list. A list that still
   doesn't fit ends with a count of the rest. There's no paging.
