@@ -54,20 +54,18 @@ pub type App {
     identical(@world, old @world) and @ticks == old @ticks
   }
 
-  // The pick is always a living species, and only the arrows can take it off its true line.
-  claim if @pick is some(pick) { @world.population.is_alive(pick.name) }
+  // The pick is a living species or one that has really died out, and only the arrows can take it
+  // off its true line.
+  claim if @pick is some(pick) { pick.is_true_in(@record.seed, @world.generation) }
   claim every method except [move_pick] {
     if @pick is some(pick) {
-      (old @pick) is some(was) and picking.is_on_line(old @world, was.name, @world, pick.name)
+      (old @pick) is some(was)
+        and picking.is_on_line(@record.seed, old @world.generation, was, @world.generation, pick)
     }
   }
 
-  // It's dropped only by the user, or when its line meets a death.
-  claim every method except [drop_pick] {
-    if (old @pick) is some(was) and @pick is none {
-      picking.dies_on_the_way(@record, old @world.generation, was.name, @world.generation)
-    }
-  }
+  // It's dropped only by the user.
+  claim every method except [drop_pick] { (old @pick) is none or @pick is not none }
 
   // Picking doesn't pause.
   claim every method except [toggle_pause, step_back, ask] { @is_paused == old @is_paused }
@@ -226,7 +224,7 @@ pub type Direction = up | down
 // Picks the next species in the classifier's table, going round, or else the first from that end.
 pub fn App.move_pick(edit self, direction: Direction) {
   names = @proposal().leaves
-  current = names.find_where(name => @pick?.name == name)
+  current = names.find_where(name => @pick?.living_name() == name)
   row = match direction {
     :up => (current else 0) - 1
     :down => (current else -1) + 1
@@ -235,19 +233,25 @@ pub fn App.move_pick(edit self, direction: Direction) {
   chosen = names[row.floor_mod(names.size)]
   prove names.count(name => name == chosen) > 0
   prove @world.population.living.count(species => species.name == chosen) > 0
-  @pick = Pick { name: chosen }
+  @pick = Pick.living(chosen, [])
 }
 
 pub fn App.drop_pick(edit self) { @pick = none }
 
+// Returns the species for the card. One that has died out is as it last lived.
 pub fn App.picked(self) -> read Species? {
   claim (result is none) == (@pick is none)
   claim if result is some(species) {
-    @world.population.living.has(species) and @pick?.name == species.name
+    @pick is some(pick) and match pick {
+      :living(name, _) => @world.population.living.has(species) and species.name == name
+      :dead(kept, _) => species == kept
+    }
   }
 
-  pick = try @pick
-  @world.population.named(pick.name)
+  match try @pick {
+    :living(name, _) => @world.population.named(name)
+    :dead(species, _) => species
+  }
 }
 
 // Returns the verdicts on the classifier's tree, if the truth is revealed.

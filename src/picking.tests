@@ -55,6 +55,21 @@ fn on_the_line(chosen: Str, lives: [Life]) -> Life? {
   })
 }
 
+// Returns the last species of the line that had lived by now, and when it died out, if it has.
+fn last_on_the_line(chosen: Str, history: [List<Life>], now: Int) -> (Life, Int?) {
+  for generation in reverse 0..=now {
+    life = on_the_line(chosen, history[generation]) else continue
+    return (life, if generation < now { generation + 1 } else { none })
+  }
+
+  panic("every line starts with the founder")
+}
+
+fn Life.is_told_by(self, species: Species) -> Bool {
+  origins = Trait.all.map(kind => (species.origin(kind), "{species.originator(kind)}"))
+  (species.name, species.born_in, species.parent, origins) == (@name, @born_in, @parent, @origins)
+}
+
 type Move = up | down | drop | back | step | march | jump(u8) | hide(Trait)
 
 fn App.make(edit self, move: Move) {
@@ -85,25 +100,22 @@ fn check_moves(seed: Int, furthest: Int, moves: [Move]) {
   for move in moves {
     state.make(move)
     lives = history[state.world.generation]
-    shown = state.world.population.living.map(
-      species => (
-        copy species.name,
-        species.born_in,
-        copy species.parent,
-        Trait.all.map(kind => (species.origin(kind), "{species.originator(kind)}")),
-      )
-    )
-
-    expect shown
-      == lives.map(life => (copy life.name, life.born_in, copy life.parent, copy life.origins))
+    expect state.world.population.living.size == lives.size
+    for at, species in state.world.population.living { expect lives[at].is_told_by(species) }
 
     if move is :up | :down {
       chosen = lives[place_of(state.picked()?.name else panic("an arrow picks"), lives)].path
     }
 
-    due = if chosen is some(path) and move is not :drop { on_the_line(path, lives) } else { none }
-    expect state.picked()?.name == due?.name and state.pick?.name == due?.name
-    if due is none { chosen = none }
+    if move is :drop { chosen = none }
+    if chosen is some(path) {
+      (due, died_in) = last_on_the_line(path, history, state.world.generation)
+      expect state.picked() is some(species) and due.is_told_by(species)
+      expect state.pick?.died_in() == died_in
+      expect state.pick?.living_name() == on_the_line(path, lives)?.name
+    } else {
+      expect state.picked() is none and state.pick is none
+    }
   }
 }
 

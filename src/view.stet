@@ -112,7 +112,7 @@ fn exhibits(state: App, columns: Size, rows: Size) {
   parade_rows = min(min(free - min_note_rows, free * 7 / 10), max(columns / 12, 7))
   if parade_rows >= min_parade_rows {
     ui.canvas(height: :fixed(parade_rows), (edit frame) => match state.picked() {
-      some(species) => card.draw(edit frame, species, state.is_revealed)
+      some(species) => card.draw(edit frame, species, state.pick?.died_in(), state.is_revealed)
       none => procession.draw(edit frame, state.parade, state.world.generation, state.findings())
     })
   }

@@ -589,8 +589,16 @@ test "a namesake is a stranger to the pick" {
   expect visitor.pick("Noctites").contains("born in 204 of Ptinula")
   expect marked(visitor.go_to(202)) == "Ptinula"
   expect visitor.pick("Noctites").contains("born in 191 of Troxana")
-  expect marked(visitor.go_to(204)) is none
-  expect marked(visitor.go_to(202)) is none
+  screen = visitor.go_to(204)
+  expect marked(screen) is none and screen.contains("Noctites died out in 203")
+  expect screen.contains("born in 191 of Troxana")
+  expect marked(visitor.go_to(202)) == "Noctites"
+
+  // The arrows don't start from the namesake's row either.
+  _ = visitor.go_to(204)
+  rows = visitor.state.proposal().leaves
+  (key, row) = each((down_arrow, 0), (up_arrow, rows.size - 1))
+  expect marked(visitor.press(key)) == rows[row]
 }
 
 // Returns the words where the parade or the card is, without the pictures.
@@ -609,7 +617,7 @@ test "the founder's card has no parent, and dates every form to itself" {
   expect shown.ends_with(forms.join(" "))
 }
 
-test "a card tells its history only while the truth is revealed, and lasts until its species dies" {
+test "a card tells its history only while the truth is revealed, and says when its species dies" {
   var visitor = paused(5)
   revealed = on_stage(visitor.press("nnr" + down_arrow.repeat(5)))
   expect revealed.starts_with("Elatella lives in the caves · born in 21 of Pimator")
@@ -629,7 +637,7 @@ test "a card tells its history only while the truth is revealed, and lasts until
   expect after.contains("37 Elatella dies")
     and not after.contains("lives")
     and marked(after) is none
-  expect engraving(after).size > 2 * engraving(screen).size
+  expect after.contains("Elatella died out in 37") and engraving(after) == engraving(screen)
 }
 
 test "a card credits each form to the species in which it arose" {

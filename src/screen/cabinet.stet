@@ -72,7 +72,7 @@ pub fn draw(edit frame: Frame, state: App, pitch: Size) {
 
   for at, species in listed {
     draw_species(edit frame, species, state.hidden, findings, layout, layout.row(at))
-    if state.pick?.name == species.name {
+    if state.pick?.living_name() == species.name {
       frame.put(layout.name_column() - 1, layout.row(at), "►", palette.marker)
     }
   }

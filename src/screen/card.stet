@@ -8,16 +8,17 @@ import ./portrait
 
 const form_width = 20
 
-pub fn draw(edit frame: Frame, species: Species, is_revealed: Bool) {
+pub fn draw(edit frame: Frame, species: Species, died_in: Int?, is_revealed: Bool) {
   portrait_rows = Size.of(frame.rows - 1) else return
-  inks = portrait.natural_inks(species.looks)
+  inks = if died_in is none { portrait.natural_inks(species.looks) } else { portrait.ghost_inks }
   portrait.engrave(species.looks, portrait_rows, 0.0, inks).print(edit frame, 1, 1)
 
   way_out = footer.hints([("esc", "drop")])
   frame.put_row(frame.columns - tui.row_width(way_out), 0, way_out)
+  fate = if died_in is some(generation) { "died out in {generation}" } else { "lives" }
   frame.put_row(1, 0, [
-    Run { text: species.name, style: Style { ..inks.shell, bold: true } },
-    Run { text: " lives {species.home.place}" },
+    Run { text: species.name, style: Style { ..inks.shell, bold: died_in is none } },
+    Run { text: " {fate} {species.home.place}" },
     Run { text: if is_revealed { " · {birth(species)}" } else { "" } },
   ])
 

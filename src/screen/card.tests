@@ -4,7 +4,7 @@ import /src/habitat { Habitat }
 // Returns the lines of a card, in the room that it has at 80 by 24, or more.
 fn lines_of(species: Species, size: (Int, Int)) -> List<Text> {
   var frame = Frame.new(size)
-  draw(edit frame, species, true)
+  draw(edit frame, species, none, true)
   frame.text().lines().map(line => "{line}")
 }
 

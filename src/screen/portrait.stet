@@ -15,6 +15,8 @@ pub fn width(rows: Size) -> Size { rows * 7 / 2 }
 
 pub data Inks { shell: Style, limbs: Style }
 
+pub const ghost_inks = Inks { shell: palette.faint, limbs: palette.faint }
+
 pub fn natural_inks(beetle: Looks) -> Inks {
   Inks { shell: palette.of_shell(beetle.shell()), limbs: palette.brass }
 }

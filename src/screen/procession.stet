@@ -6,12 +6,11 @@ import /src/names
 import /src/parade { Marcher, Parade, ticks_per_marcher }
 import /src/report { Report }
 import ./palette
-import ./portrait { Inks }
+import ./portrait { ghost_inks }
 
 const strides_per_marcher = 5.0
 const generations_as_new = 2
 const widest_label = names.max_length + " ✗ ".char_count() + looks.max_word_length
-const ghost_inks = Inks { shell: palette.faint, limbs: palette.faint }
 
 pub fn draw(edit frame: Frame, shown: Parade, generation: Int, findings: Report?) {
   portrait_rows = Size.of(frame.rows - 1) else return
