@@ -727,3 +727,130 @@ test "any journey can be drawn on a screen of any size, and leaves the world as 
   expect visitor.state.world.population.living == left_alone.population.living
   expect visitor.state.world.chronicle == left_alone.chronicle
 }
+
+// Returns the styles of the card's portrait and of its name.
+fn Visitor.card_inks(edit self, name: Str) -> List<Style> {
+  runs = @look().runs()[1..8].flat_map(row => copy row)
+  inked = runs.filter(run => run.text == name or not engraving(run.text).is_empty())
+  expect inked.any(run => run.text == name) and inked.size > 1
+  inked.map(run => run.style)
+}
+
+// Picks Elatella in generation 32, and steps on to its death.
+fn mourning_elatella() -> Visitor {
+  var visitor = paused(5)
+  expect marked(visitor.press("nn" + down_arrow.repeat(5))) == "Elatella"
+  _ = visitor.press("nnnnn")
+  visitor
+}
+
+test "a dead species keeps its card, in gray, and tells its history only once that's revealed" {
+  var visitor = mourning_elatella()
+  screen = visitor.press("")
+  expect screen.contains("generation 37 · 8 species") and marked(screen) is none
+  expect on_stage(screen)
+    == "Elatella died out in 37 in the caves esc drop "
+      + "stag horns cross bands stilt legs a round body an amber shell short feelers"
+  expect visitor.card_inks("Elatella").all(ink => ink == palette.faint)
+
+  revealed = visitor.press("r")
+  shown = on_stage(revealed)
+  expect shown.starts_with("Elatella died out in 37 in the caves · born in 21 of Pimator esc drop")
+  expect shown.contains("cross bands arose in 30 in Elatella")
+  expect revealed.contains("6 of 7 correct") and marked(revealed) is none
+}
+
+test "going back over a death picks the species again, and going forward brings the same card" {
+  var visitor = mourning_elatella()
+  card_rows = visitor.look().runs()[1..8]
+  screen = visitor.press("b")
+  expect screen.contains("generation 36 of 37") and marked(screen) == "Elatella"
+  expect on_stage(screen).starts_with("Elatella lives in the caves")
+  inks = visitor.card_inks("Elatella")
+  expect inks.has(palette.of_shell(:amber)) and not inks.any(ink => ink.dim)
+
+  later = visitor.press("nnnnnn")
+  expect later.contains("generation 42 · ") and later.contains("Elatella died out in 37")
+  expect visitor.look().runs()[1..8] == card_rows
+  expect on_stage(visitor.press("2")).contains("cross bands")
+  expect visitor.look().runs()[1..8] == card_rows
+}
+
+test "a dead pick goes back to its ancestors, and forward to its death and not to its sister" {
+  var visitor = paused(5)
+  expect marked(visitor.press(down_arrow.repeat(4))) == "Ptinola"
+  dead = on_stage(visitor.press("nn"))
+  expect dead.starts_with("Ptinola died out in 32 in the pond")
+
+  earlier = visitor.go_to(20)
+  expect marked(earlier) == "Pimator" and on_stage(earlier).starts_with("Pimator lives")
+  screen = visitor.press("g\r")
+  expect screen.contains("generation 32 · ") and on_stage(screen) == dead
+  expect visitor.state.proposal().leaves.has("Elatella") and marked(screen) is none
+}
+
+test "after a jump over a death, the card has the beetle as it last lived" {
+  var visitor = paused(5)
+  _ = visitor.press("n".repeat(12))
+  _ = visitor.go_to(27)
+  young = on_stage(visitor.press(down_arrow))
+  expect young.starts_with("Elatella lives") and young.contains("many dots")
+
+  dead = on_stage(visitor.go_to(42))
+  expect dead.starts_with("Elatella died out in 37")
+  expect dead.contains("cross bands") and not dead.contains("many dots")
+  expect on_stage(visitor.press("r")).contains("cross bands arose in 30 in Elatella")
+}
+
+test "after a jump, the card is that of the descendant in which the line ended" {
+  var visitor = paused(5)
+  expect marked(visitor.press("rg0\r" + down_arrow)) == "Lampator"
+  screen = visitor.press("g\r")
+  dead = on_stage(screen)
+  expect screen.contains("generation 30 · ")
+  expect dead.starts_with("Scarax died out in 9 in the caves · born in 4 of Gemmella")
+  expect on_stage(visitor.go_to(9)) == dead
+
+  alive = visitor.press("b")
+  expect on_stage(alive).starts_with("Scarax lives") and marked(alive) == "Scarax"
+}
+
+test "from a dead species' card, the arrows pick the table's top row or its bottom one" {
+  var visitor = mourning_elatella()
+  (key, name) = each((down_arrow, "Aurides"), (up_arrow, "Quisodes"))
+  screen = visitor.press(key)
+  expect marked(screen) == name and on_stage(screen).starts_with("{name} lives")
+}
+
+test "Esc drops a dead species' card for good, unless it only cancels a question" {
+  var visitor = mourning_elatella(), unpicked = paused(5)
+  expect visitor.press("g{escape}").contains("Elatella died out in 37")
+  expect visitor.press(escape) == unpicked.press("nnnnnnn")
+  screen = visitor.press("b")
+  expect screen == unpicked.press("b")
+  expect marked(screen) is none and not screen.contains("esc drop")
+}
+
+test "a death doesn't pause the parade, and the card stays as time goes on" {
+  var visitor = paused(5)
+  _ = visitor.press(down_arrow.repeat(4) + " ")
+  screen = visitor.wait(16s.ms() / tick_time.ms())
+  expect screen.contains("generation 33 · ") and not screen.contains("paused")
+  expect on_stage(screen).starts_with("Ptinola died out in 32")
+}
+
+test "a card outlasts the record of its death" {
+  var visitor = mourning_elatella()
+  dead = on_stage(visitor.press("r"))
+  while visitor.state.world.generation < 1036 { visitor.state.step() }
+  expect marked(visitor.go_to(36)) == "Elatella"
+  expect on_stage(visitor.press("g\r")) == dead
+
+  for start in 37..40 {
+    expect on_stage(visitor.press("n")) == dead
+    expect on_stage(visitor.go_to(start)) == dead
+    refused = visitor.press("b")
+    expect refused.contains("The record starts here") and on_stage(refused) == dead
+    _ = visitor.press("g\r")
+  }
+}
