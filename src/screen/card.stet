@@ -13,14 +13,15 @@ pub fn draw(edit frame: Frame, species: Species, died_in: Int?, is_revealed: Boo
   inks = if died_in is none { portrait.natural_inks(species.looks) } else { portrait.ghost_inks }
   portrait.engrave(species.looks, portrait_rows, 0.0, inks).print(edit frame, 1, 1)
 
-  way_out = footer.hints([("esc", "drop")])
-  frame.put_row(frame.columns - tui.row_width(way_out), 0, way_out)
   fate = if died_in is some(generation) { "died out in {generation}" } else { "lives" }
-  frame.put_row(1, 0, [
+  heading = [
     Run { text: species.name, style: Style { ..inks.shell, bold: died_in is none } },
     Run { text: " {fate} {species.home.place}" },
     Run { text: if is_revealed { " · {birth(species)}" } else { "" } },
-  ])
+  ]
+
+  frame.put_row(1, 0, heading)
+  draw_way_out(edit frame, 1 + tui.row_width(heading))
 
   column = portrait.width(portrait_rows) + 4
   top = 1 + max(portrait_rows - looks.trait_count, 0) / 2
@@ -31,6 +32,13 @@ pub fn draw(edit frame: Frame, species: Species, died_in: Int?, is_revealed: Boo
       frame.put(column + form_width, top + at, origin, palette.plain)
     }
   }
+}
+
+// The hint gives way to a long heading: first its margin goes, and then its second word.
+fn draw_way_out(edit frame: Frame, heading_end: Int) {
+  has_room = heading_end + " esc drop".size <= frame.columns
+  hint = footer.hints([("esc", if has_room { "drop" } else { "" })])
+  frame.put_row(max(frame.columns - tui.row_width(hint), heading_end), 0, hint)
 }
 
 fn birth(species: Species) -> Text {

@@ -2,9 +2,9 @@ import /src/anatomy/looks { Form, Looks }
 import /src/habitat { Habitat }
 
 // Returns the lines of a card, in the room that it has at 80 by 24, or more.
-fn lines_of(species: Species, size: (Int, Int)) -> List<Text> {
+fn lines_of(species: Species, died_in: Int?, size: (Int, Int)) -> List<Text> {
   var frame = Frame.new(size)
-  draw(edit frame, species, none, true)
+  draw(edit frame, species, died_in, true)
   frame.text().lines().map(line => "{line}")
 }
 
@@ -20,10 +20,12 @@ test "any card is whole, with the longest names and dates" (forms: [Form; 6], ho
     origins: [9_999_000, 9_999_001, 9_999_002, 9_999_003, 9_999_004, 9_999_005],
   }
 
+  (died_in, fate) = each((none, "lives"), (some(9_999_007), "died out in 9999007"))
   for size in [(80, 7), (120, 10), (240, 20)] {
-    lines = lines_of(species, size)
-    expect lines[0].contains("Chrysella lives {home.place} · born in 9999006 of Silphella")
-    expect lines[0].contains(" esc drop")
+    lines = lines_of(species, died_in, size)
+    expect lines[0].contains("Chrysella {fate} {home.place} · born in 9999006 of Silphella ")
+    is_cramped = died_in is not none and size.0 == 80
+    expect lines[0].trim_end().ends_with(if is_cramped { " esc" } else { " esc drop" })
     for at, kind in Trait.all {
       expect lines.any(line => {
         line.contains(" {beetle.feature(kind).phrase()} ")
@@ -35,4 +37,17 @@ test "any card is whole, with the longest names and dates" (forms: [Form; 6], ho
     portrait.engrave(beetle, size.1 - 1, 0.0, portrait.natural_inks(beetle)).print(edit alone, 0, 0)
     expect dot_count(lines.join("")) == dot_count(alone.text())
   }
+}
+
+test "at 80 columns, a dead species' card has all of its hint until the dates have six digits" {
+  species = Species {
+    ..Species.founder("Chrysella", Looks { forms: [0; 6] }, :meadow),
+    parent: "Silphella",
+    born_in: 99_998,
+  }
+
+  expect lines_of(species, 99_999, (80, 7))[0]
+    == " Chrysella died out in 99999 in the meadow · born in 99998 of Silphella esc drop"
+  expect lines_of(species, 100_000, (80, 7))[0].trim_end()
+    == " Chrysella died out in 100000 in the meadow · born in 99998 of Silphella   esc"
 }
