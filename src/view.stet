@@ -36,6 +36,10 @@ pub fn show(edit state: App) {
   claim App.toggle_pause called
     or state.is_paused == (old state.is_paused or App.step_back called or App.ask called)
 
+  // Once a species is picked, only Esc takes its card away.
+  claim before App.drop_pick(_) { last ui.is_pressed(key) returned true and key is :escape }
+  claim App.drop_pick called or (old state.pick) is none or state.pick is not none
+
   // While it asks for a generation, no key acts on anything else.
   claim if (old state.typed) is not none {
     not (App.step called
