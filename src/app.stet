@@ -8,6 +8,7 @@ import ./fossils { Record }
 import ./parade { Parade }
 import ./picking { Pick }
 import ./report { Report }
+import ./trail { Choice }
 import ./verdict
 
 pub const ticks_per_generation = 64
@@ -31,6 +32,8 @@ pub type App {
   pub readonly hidden: List<Trait> = [],
   pub readonly is_revealed: Bool = false,
   pub readonly pick: Pick? = none,
+  // What an arrow last picked. It means nothing while there's no pick.
+  pub readonly choice: ProofOnly<Choice> = proof_only(Choice { name: "", generation: 0 }),
   // The digits typed so far, while the user is being asked for a generation.
   pub readonly typed: Text? = none,
   pub readonly refusal: Refusal? = none,
@@ -63,6 +66,12 @@ pub type App {
         and picking.is_on_line(@record.seed, old @world.generation, was, @world.generation, pick)
     }
   }
+
+  // Where it is depends on what an arrow last picked, and not on the journey since.
+  claim if @pick is some(pick) {
+    trail.leads_to(@record.seed, @choice, @world.generation, pick)
+  }
+  claim every method except [move_pick] { @choice == old @choice }
 
   // It's dropped only by the user.
   claim every method except [drop_pick] { (old @pick) is none or @pick is not none }
@@ -118,7 +127,10 @@ fn App.next_generation(edit self) {
 fn App.turn_to(edit self, generation: Int) {
   require @record.has(generation)
 
-  if @pick is some(pick) { @pick = pick.carried(@record, @world.generation, generation) }
+  if @pick is some(pick) {
+    @pick = pick.carried(@record, @world.generation, generation, @choice)
+  }
+
   @world = @record.world_in(generation)
   @ticks = 0
   @sorting_ticks = 0
@@ -223,6 +235,8 @@ pub type Direction = up | down
 
 // Picks the next species in the classifier's table, going round, or else the first from that end.
 pub fn App.move_pick(edit self, direction: Direction) {
+  claim @pick?.living_name() == @choice.name and @choice.generation == @world.generation
+
   names = @proposal().leaves
   current = names.find_where(name => @pick?.living_name() == name)
   row = match direction {
@@ -234,6 +248,7 @@ pub fn App.move_pick(edit self, direction: Direction) {
   prove names.count(name => name == chosen) > 0
   prove @world.population.living.count(species => species.name == chosen) > 0
   @pick = Pick.living(chosen, [])
+  @choice = proof_only(Choice { name: chosen, generation: @world.generation })
 }
 
 pub fn App.drop_pick(edit self) { @pick = none }
@@ -315,6 +330,14 @@ pub proof fn the_way_there_makes_no_difference(a: App, b: App) {
   require a.record.seed == b.record.seed and a.world.generation == b.world.generation
 
   claim identical(a.world, b.world)
+}
+
+// So going back over a death and forward again brings the same card, as does any other journey.
+pub proof fn the_way_there_gives_the_same_card(a: App, b: App) {
+  require a.record.seed == b.record.seed and a.world.generation == b.world.generation
+  require a.choice == b.choice and a.pick is not none and b.pick is not none
+
+  claim a.picked() == b.picked() and a.pick?.died_in() == b.pick?.died_in()
 }
 
 // Two worlds whose living beetles are alike get the same tree, whatever their histories.

@@ -2,6 +2,7 @@
 import ./ancestry { Population, Species }
 import ./evolution { Entry, World }
 import ./fossils { Record, left_to_run }
+import ./trail { Choice }
 
 // A name is only good for one generation, since it may be given again. So a pick is carried through
 // every generation on its way, and never looked up afresh.
@@ -84,6 +85,14 @@ pub spec fn is_on_line(seed: Int, from: Int, was: Pick, to: Int, pick: Pick) -> 
   if from <= to { pick.continues(seed, to, was, from) } else { was.continues(seed, from, pick, to) }
 }
 
+proof fn an_event_keeps_the_line(pick: Pick, entry: Entry, earlier: Population, later: Population) {
+  require entry.event.explains(earlier, later, entry.generation)
+
+  claim if pick is :living(was, _) and earlier.is_alive(was) {
+    if pick.after(entry, earlier) returns :living(name, _) { later.continues(name, earlier, was) }
+  }
+}
+
 proof fn a_step_forward_keeps_the_line(pick: Pick, record: Record, generation: Int) {
   require record.start() <= generation < record.furthest()
   require pick.is_true_in(record.seed, generation)
@@ -94,6 +103,13 @@ proof fn a_step_forward_keeps_the_line(pick: Pick, record: Record, generation: I
   ) returns next {
     next.is_true_in(record.seed, generation + 1)
       and next.continues(record.seed, generation + 1, pick, generation)
+  } by {
+    an_event_keeps_the_line(
+      pick,
+      record.event_after(generation),
+      record.world_in(generation).population,
+      record.world_in(generation + 1).population,
+    )
   }
 }
 
@@ -104,6 +120,43 @@ proof fn a_step_back_keeps_the_line(pick: Pick, record: Record, generation: Int)
   claim if pick.before(record.event_after(generation)) returns last {
     last.is_true_in(record.seed, generation)
       and pick.continues(record.seed, generation + 1, last, generation)
+  }
+}
+
+proof fn a_step_forward_keeps_to_the_trail(
+  pick: Pick,
+  choice: Choice,
+  record: Record,
+  generation: Int,
+) {
+  require record.start() <= generation < record.furthest()
+  require pick.is_true_in(record.seed, generation)
+  require trail.leads_to(record.seed, choice, generation, pick)
+
+  claim if pick.after(
+    record.event_after(generation),
+    record.world_in(generation).population,
+  ) returns next {
+    trail.leads_to(record.seed, choice, generation + 1, next)
+  } by {
+    a_step_forward_keeps_the_line(pick, record, generation)
+    cases generation < choice.generation
+  }
+}
+
+proof fn a_step_back_keeps_to_the_trail(
+  pick: Pick,
+  choice: Choice,
+  record: Record,
+  generation: Int,
+) {
+  require record.start() <= generation < record.furthest()
+  require trail.leads_to(record.seed, choice, generation + 1, pick)
+
+  claim if pick.before(record.event_after(generation)) returns last {
+    trail.leads_to(record.seed, choice, generation, last)
+  } by {
+    cases generation < choice.generation
   }
 }
 
@@ -131,21 +184,24 @@ proof fn a_line_carries_on(
 }
 
 // Carries the pick from one generation to another.
-pub fn Pick.carried(self, record: Record, from: Int, to: Int) -> Pick {
+pub fn Pick.carried(self, record: Record, from: Int, to: Int, choice: ProofOnly<Choice>) -> Pick {
   require record.has(from) and record.has(to)
 
-  proved require @is_true_in(record.seed, from)
+  proved require @is_true_in(record.seed, from) and trail.leads_to(record.seed, choice, from, self)
 
   claim result.is_true_in(record.seed, to) and is_on_line(record.seed, from, self, to, result)
+  claim trail.leads_to(record.seed, choice, to, result)
 
   var pick = self
   if from <= to {
     for generation in from..to {
       invariant pick.is_true_in(record.seed, generation)
       invariant pick.continues(record.seed, generation, self, from)
+      invariant trail.leads_to(record.seed, choice, generation, pick)
 
       spec was = pick
       proof a_step_forward_keeps_the_line(pick, record, generation)
+      proof a_step_forward_keeps_to_the_trail(pick, choice, record, generation)
       pick = pick.after(record.event_after(generation), record.world_in(generation).population)
       proof a_line_carries_on(record.seed, self, from, was, generation, pick, generation + 1)
     }
@@ -153,9 +209,11 @@ pub fn Pick.carried(self, record: Record, from: Int, to: Int) -> Pick {
     for generation in reverse to..from {
       invariant pick.is_true_in(record.seed, generation)
       invariant @continues(record.seed, from, pick, generation)
+      invariant trail.leads_to(record.seed, choice, generation, pick)
 
       spec was = pick
       proof a_step_back_keeps_the_line(pick, record, generation)
+      proof a_step_back_keeps_to_the_trail(pick, choice, record, generation)
       pick = pick.before(record.event_after(generation))
       proof a_line_carries_on(record.seed, pick, generation, was, generation + 1, self, from)
     }
