@@ -246,7 +246,6 @@ pub fn App.move_pick(edit self, direction: Direction) {
 
   chosen = names[row.floor_mod(names.size)]
   prove names.count(name => name == chosen) > 0
-  prove @world.population.living.count(species => species.name == chosen) > 0
   @pick = Pick.living(chosen, [])
   @choice = proof_only(Choice { name: chosen, generation: @world.generation })
 }

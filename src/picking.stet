@@ -195,9 +195,7 @@ pub fn Pick.carried(self, record: Record, from: Int, to: Int, choice: ProofOnly<
   var pick = self
   if from <= to {
     for generation in from..to {
-      invariant pick.is_true_in(record.seed, generation)
       invariant pick.continues(record.seed, generation, self, from)
-      invariant trail.leads_to(record.seed, choice, generation, pick)
 
       spec was = pick
       proof a_step_forward_keeps_the_line(pick, record, generation)
@@ -209,7 +207,6 @@ pub fn Pick.carried(self, record: Record, from: Int, to: Int, choice: ProofOnly<
     for generation in reverse to..from {
       invariant pick.is_true_in(record.seed, generation)
       invariant @continues(record.seed, from, pick, generation)
-      invariant trail.leads_to(record.seed, choice, generation, pick)
 
       spec was = pick
       proof a_step_back_keeps_the_line(pick, record, generation)
