@@ -49,6 +49,12 @@ fn main() {
   terminal.add("g\r".bytes)
   wait_for(terminal, edit screen, "generation 1131 · ")
   wait_for(terminal, edit screen, "born in")
+
+  // A line that stays at home meets a death within a few dozen generations.
+  terminal.add("g131\r\x1b[Bg\r".bytes)
+  wait_for(terminal, edit screen, "died out in")
+  terminal.add("g131\r".bytes)
+  wait_for(terminal, edit screen, " lives ")
   terminal.add("q".bytes)
   wait_for(terminal, edit screen, "seed ")
 
