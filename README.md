@@ -49,7 +49,7 @@ one gets larger beetles, threads between the trees, and more room for the notes.
 | r | Reveals the true ancestry, marks each proposed family ✓ or ✗, and highlights lookalike traits |
 | ← → | Chooses which false family to explain |
 | ↑ ↓ | Picks a species in the table, and shows its card |
-| Esc | Drops the pick |
+| Esc | Drops the pick and its card |
 | q | Quits, and leaves the world's seed on the terminal |
 
 Try pausing on a false family and hiding the trait that fooled the classifier. Does it do better?
@@ -68,6 +68,16 @@ its ancestors, and forward to it again. With the truth revealed, its card says w
      ⠈⠢⢿⣀⣿⡠⢿⠁⢸  ⠈⠆⠉⠉⠁    an amber shell      arose in 0 in Lampator
     ⣀⣀⠤⠎  ⢀⠜  ⠣          short feelers       arose in 1 in Quisator
 ```
+
+If the species that you're following dies out, its card stays, with the beetle in gray as it last
+lived. No row is marked, and the parade isn't paused.
+
+```text
+ Elatella died out in 37 in the caves · born in 21 of Pimator          esc drop
+```
+
+Go back to when it was alive, and it's picked again. Go forward, and you get the same card. Esc drops
+it, and ↓ or ↑ picks the table's top or bottom row.
 
 ## What's proved
 These hold for every call that returns. They stop at the tree, the verdicts and the species that the
@@ -106,9 +116,13 @@ screen is given, so all drawing is only tested. They hold in the past as in the 
 - b goes back one generation, except at the record's start. A number in the record goes to that
   generation, and any other moves nothing. After a move, the parade has only species then living.
 - While g asks, no key steps, marches, hides, reveals, picks or quits. Ctrl-C is the library's.
-- The pick is always a living species. When time moves, it passes only to itself, a true ancestor or
-  a true descendant, never to a namesake. It's dropped only by the user, or if it or a descendant
-  dies on the way. Which daughter it takes at a split is only tested.
+- Once you've picked, there's a species for the card until you press Esc. It's a living one, or one
+  that really died out in the generation given, no later than the one shown, and is as it last lived.
+- When time moves, the pick passes only to itself, a true ancestor or a true descendant, never to a
+  namesake. Before the generation in which an arrow picked a species, it's on the line that leads to
+  that one. From then on it takes the daughter that stays at home, until it meets a death.
+- Until an arrow picks again, each generation has the same species for the card, and the same date of
+  death, however it's reached. So going back over a death and forward again changes neither.
 - A species has the birth, the parent and the home that the event of its birth gave it. Each form is
   credited to the generation and the species in which its line last came by it.
 
@@ -117,10 +131,11 @@ screen is given, so all drawing is only tested. They hold in the past as in the 
   with their dates. At 80 by 24 no note is cut short, and no beetle's label covers another's.
 - A false family is told its real nearest ancestor, and which relatives it left out. A plain model
   that remembers the whole history checks those, and the verdicts and lookalikes too.
-- The pick takes the daughter that leads to the species picked by arrow, or else the one that stays
-  at home. Another model of the whole history checks that, and the births and origins too.
-- The card is whole at 80 by 24, and tells no history while the truth is concealed. At that size the
-  keys are all named, and the notes drop a date or count a list only when no row is empty.
+- Which row an arrow picks, and that a dead species' card is gray and marks no row. Another model of
+  the whole history checks the pick's line again, and its births, deaths and origins.
+- The card is whole at 80 by 24, with dates of up to seven digits, and tells no birth or origin while
+  the truth is concealed. At that size the keys are all named, and the notes drop a date or count a
+  list only when no row is empty.
 - Three seeds have the history that they had before there was a record.
 - Each key does its job, screens of many sizes can be drawn, and the built program runs on a
   terminal.
@@ -137,5 +152,6 @@ screen is given, so all drawing is only tested. They hold in the past as in the 
 | lineages | The proof that the record of ancestors stays true and small |
 | verdict, report, pedigree | The classifier's tree set against the truth |
 | fossils, picking | The generations on record, and how a pick follows its line through them |
+| trail | Where a pick has to be in each generation, for the proof that the journey doesn't matter |
 | app, parade | The toy's state |
 | screen/, view, main | The drawing, the keys and the terminal |
