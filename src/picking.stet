@@ -1,6 +1,6 @@
 // The species that the user has picked, and how the pick follows its line through time.
 import ./ancestry { Population, Species }
-import ./evolution { Entry, World }
+import ./evolution { Entry }
 import ./fossils { Record, left_to_run }
 import ./trail { Choice }
 
