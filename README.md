@@ -80,51 +80,57 @@ Go back to when it was alive, and it's picked again. Go forward, and you get the
 it, and ↓ or ↑ picks the table's top or bottom row.
 
 ## What's proved
-These hold for every call that returns. They stop at the tree, the verdicts and the species that the
-screen is given, so all drawing is only tested. They hold in the past as in the present.
+These rules hold for every seed, in the past as in the present. The proofs leave three things out:
+- **Drawing.** They stop at the tree, the verdicts and the species that the screen is given. What it
+  then shows, down to the dates on a card, is only tested.
+- **Most of the keys' wiring.** They cover what happens when you step, travel, hide or pick. That each
+  key does its own job and no other, and that g reads your digits rightly, is only tested. Where a
+  rule says which keys can or can't do something, that's proved too, trusting the terminal library
+  to report the keys and the timer.
+- **Panics.** A rule says nothing of an action that panics.
 
 **The classifier**
 - Its tree depends only on which traits are hidden, and on an alphabetical list of the living
   beetles' names and visible traits. The compiler also stops its folder from importing the ancestry.
 - The tree has every living species exactly once, and no two of them share a name.
 - Each join is of the two groups that are most alike in their visible traits, and a tie goes to the
-  earliest pair.
+  pair that comes first in the alphabet.
 
 **The verdicts**
 - A proposed family is judged correct if, and only if, its members are exactly the living
   descendants of one ancestor, out of all that ever lived. The program forgets some ancestors, so
   this is proved against a full history that only the proofs keep.
-- Whenever a family is false, one is picked for the screen to explain.
-- A false family's lookalikes are exactly the visible forms that its two sides share, but came by in
-  different generations. Each is given just those generations. A hidden trait is never blamed.
-- Each generation changes the beetles' looks and their history by just the event in the chronicle.
-  A trait is dated to that generation if its form really changed, and otherwise keeps its date.
+- If any family is false, one of the false ones is chosen for the screen to explain.
+- A false family's lookalikes are exactly the visible forms that both of its branches have, but came
+  by in different generations. Each is dated to those generations. A hidden trait is never blamed.
 
 **Evolution**
-- Each generation follows from the one before alone. Only the timer, n, b and the Enter that answers
-  g move the world or its clock, and only the space bar, b and g pause it, so hiding a trait and
-  picking do neither. This takes the terminal library's word for which key was pressed and when the
-  timer beat.
+- Each generation depends only on the one before, so hiding a trait and picking never change it.
+- A generation changes the beetles' looks and ancestry by just the one event that the chronicle lists.
+  A trait is dated to that generation if its form really changed, and otherwise keeps its date.
+- Only the timer, n, b and the Enter that answers g move time. Only the space bar, b and g pause it.
 - A change of generation changes neither which traits are hidden nor whether the truth is revealed.
-- The beetles never all die, and a tick of the clock never panics, short of generation 2^63.
-- There are never more than ten species, nine recorded ancestors for each, 24 marchers or twelve
-  events in the chronicle.
+- The beetles never all die, and advancing the clock never panics, short of generation 2^63.
+- There are never more than ten species, nine recorded ancestors for each, 24 beetles in the parade
+  or twelve events in the chronicle.
 
 **Travel and the pick**
 - However a generation is reached, it's the one that the seed gives if it's simply left to run.
 - The record has exactly the furthest generation reached and the 1,000 before it, or all since 0.
-- b goes back one generation, except at the record's start. A number in the record goes to that
-  generation, and any other moves nothing. After a move, the parade has only species then living.
-- While g asks, no key steps, marches, hides, reveals, picks or quits. Ctrl-C is the library's.
-- Once you've picked, there's a species for the card until you press Esc. It's a living one, or one
-  that really died out in the generation given, no later than the one shown, and is as it last lived.
-- When time moves, the pick passes only to itself, a true ancestor or a true descendant, never to a
-  namesake. Before the generation in which an arrow picked a species, it's on the line that leads to
-  that one. From then on it takes the daughter that stays at home, until it meets a death.
-- Until an arrow picks again, each generation has the same species for the card, and the same date of
-  death, however it's reached. So going back over a death and forward again changes neither.
-- A species has the birth, the parent and the home that the event of its birth gave it. Each form is
-  credited to the generation and the species in which its line last came by it.
+- A step back goes back one generation, except at the record's start. Asking for a generation in the
+  record goes there, and asking for any other moves nothing. After either kind of move, the parade has
+  only species then living.
+- While g asks, no key steps, marches, hides, reveals, picks or quits. The exception is Ctrl-C,
+  which is only tested.
+- Once you've picked, the card has a species until you press Esc. Either it's alive in the generation
+  shown, or it really died out by then and is kept as it last lived.
+- When time moves, the pick stays put or passes to a true ancestor or descendant, never to a namesake.
+- Earlier than the generation in which you picked a species, the pick is that species or its ancestor.
+  Later, it follows the daughter that stays at home at each split, until one dies out.
+- Until you pick again, a generation has the same species for the card, and the same date of death,
+  however it's reached. So going back over a death and forward again changes neither.
+- A species keeps its true date of birth, parent and home. Each of its forms is credited to the
+  generation and the species in which its line last came by it.
 
 ## What's only tested
 - The screen shows the proposed tree, each mark on its own fork, the true tree, and the lookalikes
