@@ -1,7 +1,10 @@
 // These tests run the real main on a fake terminal. Time is simulated, so waiting takes no time.
+import codec
+import sha256
 import sockets { FakeSignals }
 import system { FakeEnv, FakeLog, FakeStdin, FakeStdout }
 import unix { FakeTerminal }
+import extra/tui { Color, Frame, Run }
 
 with Env = FakeEnv.new(),
   Log = FakeLog.new(),
@@ -71,4 +74,93 @@ test "the seed that's left on the terminal is that of the world that was shown" 
 test "a seed that isn't a number is refused" {
   Env.arguments = ["--seed", "beetle"]
   expect main() == 2
+}
+
+const sixteen_colors = ("TERM", "xterm")
+const many_colors = ("TERM", "xterm-256color")
+
+// Types these keys on a terminal that has this setting, and returns what it shows a moment later.
+fn screen_after(keys: Str, setting: (Str, Str), seed: Int = 5) -> Frame {
+  Env.vars = Map.of_pairs([("TERM", "xterm")])
+  Env.vars[setting.0] = setting.1
+  Env.arguments = ["--seed", "{seed}"]
+  Stdout.out.clear()
+  Stdin.after(10ms, keys)
+  Stdin.after(100ms, "q")
+  expect main() == 0
+
+  var pane = tui.Pane.new(Terminal.columns, Terminal.rows, 0)
+  _ = pane.push(Stdout.out.cut_bytes("\x1b[?1049l").0)  // up to where it leaves the screen
+  pane.frame(0)
+}
+
+// Returns the runs that have this color, or its bright form.
+fn painted(screen: Frame, color: Color) -> List<Run> {
+  screen.runs().flat_map(row => row.filter(run => hue(run.style.color) == color))
+}
+
+table hue(color: Color) -> Color {
+  :numbered(9)  => :red
+  :numbered(10) => :green
+  :numbered(11) => :yellow
+  :numbered(12) => :blue
+  :numbered(13) => :magenta
+  :numbered(14) => :cyan
+  else          => color
+}
+
+fn is_engraved(run: Run) -> Bool { run.text.char_list().any(glyph => glyph is '⠁'..='⣿') }
+
+fn colors_of(screen: Frame, text: Str) -> Set<Color> {
+  Set.of(screen.runs().flat_map(row => {
+    row.filter(run => run.text.contains(text)).map(run => run.style.color)
+  }))
+}
+
+test "with 16 colors, only ruby beetles are red until the reveal, and then only verdicts join them" {
+  run_as_written()
+  setting = ("TERM", each("xterm", "screen", "linux"))
+  concealed = screen_after(" nn", setting)
+  red = painted(concealed, :red)
+  expect Set.of(red.filter(run => not is_engraved(run)).map(run => run.text))
+    == Set.of(["Gemmola", "Xylina"])
+  expect red.any(run => is_engraved(run)) and painted(concealed, :green).is_empty()
+
+  revealed = screen_after(" nnr", setting)
+  expect revealed.text().contains("4 of 6 correct")
+  expect painted(revealed, :green).sum(run => run.text.count("✓")) == 4
+  expect painted(revealed, :red).count(run => run.text.starts_with("✗") or run.text.contains("─✗"))
+    == 2 + 1  // The notes have one too.
+  for text in ["╮", "╯", "├", "║", "CABINET", "The classifier", "True ancestry", "horns", "space"] {
+    expect colors_of(revealed, text) == Set.of([Color.usual])
+  }
+}
+
+test "with 16 colors, each shell has the color of its name" {
+  run_as_written()
+  screen = screen_after("g12\r", sixteen_colors)
+  expect painted(screen, :green).any(run => run.text == "Bombites")
+  expect painted(screen, :red).any(run => run.text == "Dorcina")
+  expect painted(screen, :yellow).any(run => run.text == "Acrola")
+  expect painted(screen, :magenta).any(run => run.text == "Silphola")
+
+  later = screen_after("g12\r{"n".repeat(26)}", sixteen_colors)
+  expect later.text().contains("generation 38 ")
+  expect painted(later, :blue).any(run => run.text == "Scarola")
+}
+
+// The digests are of every cell and style, from before there was a palette for 16 colors.
+test "with more colors or with none, four screens are as they always were" {
+  run_as_written()
+  (setting, digest) = each(
+    (many_colors, "ea8b603394aa3655"),
+    (("COLORTERM", "truecolor"), "ea8b603394aa3655"),
+    (("NO_COLOR", "1"), "0d0139f3d81cd73e"),
+  )
+
+  screens = [" nn", " nnr", "g12\r", "g12\r{"n".repeat(26)}"].map(keys => {
+    screen_after(keys, setting).runs().map(row => tui.format_runs(row, :true_color)).join("\n")
+  })
+
+  expect codec.hex(sha256.sha256(screens.join("\n"))[..8]) == digest
 }
