@@ -4,7 +4,7 @@ import sha256
 import sockets { FakeSignals }
 import system { FakeEnv, FakeLog, FakeStdin, FakeStdout }
 import unix { FakeTerminal }
-import extra/tui { Color, Frame, Run }
+import extra/tui { Color, Frame, Run, Style }
 
 with Env = FakeEnv.new(),
   Log = FakeLog.new(),
@@ -163,4 +163,89 @@ test "with more colors or with none, four screens are as they always were" {
   })
 
   expect codec.hex(sha256.sha256(screens.join("\n"))[..8]) == digest
+}
+
+data Cell { column: Int, row: Int, glyph: Char, style: Style }
+
+// Returns the cells that aren't blank.
+fn cells(screen: Frame) -> List<Cell> {
+  var found = List<Cell>()
+  for row, runs in screen.runs() {
+    var column = 0
+    for run in runs {
+      for glyph in run.text.chars {
+        if glyph != ' ' { found.push(Cell { column, row, glyph, style: run.style }) }
+        column += 1
+      }
+    }
+  }
+
+  found
+}
+
+// Sizes the terminal, and returns keys that lead to any of the kinds of screen that there are.
+fn any_visit(extra_columns: u8, extra_rows: u8, choices: [u8]) -> Text {
+  Terminal.columns = 80 + extra_columns / 4
+  Terminal.rows = 22 + extra_rows / 12
+  keys = [" ", "n", "nnn", "b", "r", "r", "3", "\x1b[B", "\x1b[A", "\x1b[C", "g12\r", "g99\r"]
+  choices.map(choice => copy keys[choice % keys.size]).join("")
+}
+
+test "on any terminal, only a judged tree's branches have a verdict's color, and no heading does" (
+  seed: Int,
+  extra_columns: u8,
+  extra_rows: u8,
+  choices: [u8; 6],
+) {
+  run_as_written()
+  keys = any_visit(extra_columns, extra_rows, choices)
+  for setting in [sixteen_colors, many_colors] {
+    screen = screen_after(keys, setting, seed)
+    lines = screen.text().lines().map(line => "{line}")
+    top = lines.find_where(line => line.contains("The classifier")) else panic("it's shown")
+    traits_column = lines[top + 1].cut_text("horns").0.char_count()
+    is_judged = lines[top].contains("True ancestry")
+    for cell in cells(screen).filter(cell => hue(cell.style.color) is :red | :green) {
+      expect not [0, top, top + 1, screen.rows - 1].has(cell.row)
+      if cell.glyph is '─'..='╿' | '●' { expect is_judged and cell.column < traits_column }
+    }
+  }
+}
+
+// A cell's color among 256 tells what it stands for, and so which of 16 it has to have. What isn't
+// listed may have any but a verdict's.
+table due_color(among_256: Color) -> Color? {
+  :red or :numbered(168)  => Color.red           // a false family, or ruby
+  :green or :numbered(36) => Color.green         // a true family, or jade
+  :numbered(172)          => Color.yellow        // amber
+  :numbered(33)           => Color.blue          // azure
+  :numbered(135)          => Color.magenta       // plum
+  :numbered(163)          => Color.numbered(13)  // a lookalike
+  else                    => none
+}
+
+test "with 16 colors, every cell keeps its meaning, and none is bright yellow or bright cyan" (
+  seed: Int,
+  extra_columns: u8,
+  extra_rows: u8,
+  choices: [u8; 6],
+) {
+  run_as_written()
+  keys = any_visit(extra_columns, extra_rows, choices)
+  rich = cells(screen_after(keys, many_colors, seed))
+  poor = cells(screen_after(keys, sixteen_colors, seed))
+  expect poor.size == rich.size
+  for at, cell in poor {
+    (color, model) = (cell.style.color, rich[at])
+    match due_color(model.style.color) {
+      some(due) => expect color == due
+      none => expect hue(color) is not :red | :green
+    }
+
+    // Many such terminals show bold as the bright form of its color.
+    is_brightenable = hue(color) is :yellow | :cyan
+    if is_brightenable { expect color == hue(color) }
+    bold = model.style.bold and not is_brightenable
+    expect cell == Cell { ..model, style: Style { ..model.style, color, bold } }
+  }
 }
