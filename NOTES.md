@@ -19,6 +19,9 @@ None.
 9. The pick and its card are always true to the real ancestry. A namesake is a stranger.
 10. Once a species is picked, there's a card until Esc drops it.
 11. Going back over a death and forward again brings the same card.
+12. On any terminal with colors, the true tree, the headings and an unjudged tree never have the color
+    of a verdict. A beetle's name and its thread between the trees count as the beetle, and keep its
+    shell's color.
 
 ## Other rules that a user would notice
 - The parade opens at generation 30 of one founder's descendants, and from generation 6 on has 7 to
@@ -65,4 +68,7 @@ None.
   doesn't fit ends with a count of the rest. There's no paging.
 - On a screen of under 22 rows the parade and the card are left out. Under 17 the notes can be cut,
   and under 14 the last species can be too, with no warning. A narrow screen cuts off the right side.
+- With 16 colors, red is only for false families and ruby beetles, and green only for true families
+  and jade beetles. Amber is yellow, azure blue and plum magenta. What's brass with more colors has
+  the terminal's usual color. Nothing yellow or cyan is bright, or bold, which often shows as bright.
 - Nothing is saved. Quitting by q prints "seed N". Ctrl-C prints nothing, and exits with 130.

@@ -142,6 +142,7 @@ These rules hold for every seed, in the past as in the present. The proofs leave
 - The card is whole at 80 by 24, with dates of up to seven digits, and tells no birth or origin while
   the truth is concealed. At that size the keys are all named, and the notes drop a date or count a
   list only when no row is empty.
+- No heading, true tree or unjudged tree has the color of a verdict, with 16 colors or with 256.
 - Three seeds have the history that they had before there was a record.
 - Each key does its job, screens of many sizes can be drawn, and the built program runs on a
   terminal.

@@ -24,8 +24,9 @@ fn run_on_screen(edit app: App) -> ui.Ending {
   (ending, received) = terminal.full_screen(time_to_stop, screen => with ScreenIo = screen.io() {
     // Without Alt, a key that comes quickly after Esc is still a key of its own.
     options = ui.Options { uses_mouse: false, uses_alt: false }
+    support = ScreenIo.palette()
     ui.run(edit app, options, (edit draft, edit provider) => with ui.View = edit provider {
-      view.show(edit draft)
+      view.show(edit draft, support)
     })
   })
 

@@ -149,6 +149,14 @@ test "with 16 colors, each shell has the color of its name" {
   expect painted(later, :blue).any(run => run.text == "Scarola")
 }
 
+test "with 16 colors, an amber card's name and a newborn's label aren't brightened by bold" {
+  run_as_written()
+  card = screen_after(" nn{"\x1b[B".repeat(5)}", sixteen_colors)
+  expect card.runs()[1].has(Run { text: "Elatella", style: Style { color: :yellow } })
+  parade = screen_after(" nn", sixteen_colors)
+  expect parade.runs()[7].has(Run { text: " new!", style: Style { color: :cyan } })
+}
+
 // The digests are of every cell and style, from before there was a palette for 16 colors.
 test "with more colors or with none, four screens are as they always were" {
   run_as_written()

@@ -1,4 +1,5 @@
 // How the screen is divided, and what each key does.
+import colors { ColorSupport }
 import extra/term_ui as ui
 import extra/tui { Style }
 import ./anatomy/looks { Trait }
@@ -17,7 +18,7 @@ const min_note_rows = 3
 const min_parade_rows = 5
 const trait_keys: [Char; looks.trait_count] = ['1', '2', '3', '4', '5', '6']
 
-pub fn show(edit state: App) {
+pub fn show(edit state: App, support: ColorSupport) {
   // Evolution gets one tick for each beat of the timer. Nothing but that, n and travel moves it.
   claim before App.tick(_) { ui.every("tick", tick_time) returned true }
   claim after ui.every(_, _) returned true { App.tick called }
@@ -54,9 +55,9 @@ pub fn show(edit state: App) {
   if state.refusal is not none { dismiss_at_any_key(edit state) }
   if state.typed is none { handle_keys(edit state) } else { handle_question(edit state) }
 
-  title_line(state)
-  ui.with_size((columns, rows) => exhibits(state, columns, rows))
-  ui.with_size(height: :fixed(1), (columns, _) => footer.show(state, columns))
+  title_line(state, support)
+  ui.with_size((columns, rows) => exhibits(state, columns, rows, support))
+  ui.with_size(height: :fixed(1), (columns, _) => footer.show(state, columns, support))
 }
 
 // The key still does its job, in another pass. That's too slow to ask of every key.
@@ -98,9 +99,9 @@ fn handle_question(edit state: App) {
   })
 }
 
-fn title_line(state: App) {
+fn title_line(state: App, support: ColorSupport) {
   ui.row(gap: 1, padding: (1, 0), () => {
-    ui.label("THE ENDLESS BEETLE CABINET", style: palette.heading)
+    ui.label("THE ENDLESS BEETLE CABINET", style: palette.heading(support))
     if state.is_paused { ui.label(" paused ", style: Style { reverse: true }) }
     (shown, furthest) = (state.world.generation, state.record.furthest())
     date = if shown < furthest { "{shown} of {furthest}" } else { "{shown}" }
@@ -110,14 +111,16 @@ fn title_line(state: App) {
 }
 
 // The cabinet and the notes get their rows first, and the parade grows with what's left.
-fn exhibits(state: App, columns: Size, rows: Size) {
+fn exhibits(state: App, columns: Size, rows: Size, support: ColorSupport) {
   pitch = if rows >= roomy_rows { 2 } else { 1 }
   free = rows - cabinet.height(pitch)
   parade_rows = min(min(free - min_note_rows, free * 7 / 10), max(columns / 12, 7))
   if parade_rows >= min_parade_rows {
     ui.canvas(height: :fixed(parade_rows), (edit frame) => match state.picked() {
-      some(species) => card.draw(edit frame, species, state.pick?.died_in(), state.is_revealed)
-      none => procession.draw(edit frame, state.parade, state.world.generation, state.findings())
+      some(species) =>
+        card.draw(edit frame, species, state.pick?.died_in(), state.is_revealed, support)
+      none =>
+        procession.draw(edit frame, state.parade, state.world.generation, state.findings(), support)
     })
   }
 
@@ -132,7 +135,7 @@ fn exhibits(state: App, columns: Size, rows: Size) {
   borrowed = (inquest.size - note_rows).clamp(0, spare_rows)
   ui.canvas(
     height: :fixed(cabinet.height(pitch) - borrowed),
-    (edit frame) => cabinet.draw(edit frame, state, pitch),
+    (edit frame) => cabinet.draw(edit frame, state, pitch, support),
   )
   ui.column(padding: (1, 0), () => {
     for line in inquest { ui.styled_text(line, wraps: false) }

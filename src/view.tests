@@ -9,7 +9,7 @@ fn Visitor.new(seed: Int, size: (Int, Int) = (80, 24)) -> Visitor {
 }
 
 fn Visitor.look(edit self) -> tui.Frame {
-  @session.render((edit provider) => with ui.View = edit provider { show(edit @state) })
+  @session.render((edit provider) => with ui.View = edit provider { show(edit @state, :ansi256) })
 }
 
 fn Visitor.press(edit self, keys: Str) -> Text {
@@ -767,7 +767,7 @@ test "going back over a death picks the species again, and going forward brings 
   expect screen.contains("generation 36 of 37") and marked(screen) == "Elatella"
   expect on_stage(screen).starts_with("Elatella lives in the caves")
   inks = visitor.card_inks("Elatella")
-  expect inks.has(palette.of_shell(:amber)) and not inks.any(ink => ink.dim)
+  expect inks.has(palette.of_shell(:amber, :ansi256)) and not inks.any(ink => ink.dim)
 
   later = visitor.press("nnnnnn")
   expect later.contains("generation 42 · ") and later.contains("Elatella died out in 37")

@@ -1,4 +1,5 @@
 // The cabinet: the classifier's tree, with a row of traits for each living species.
+import colors { ColorSupport }
 import extra/tui { Frame, Style }
 import /src/anatomy/looks { Trait, trait_count }
 import /src/ancestry { Species }
@@ -48,15 +49,15 @@ fn Layout.trait_column(self, at: Size) -> Size {
 fn Layout.after_traits(self) -> Size { @trait_column(trait_count) }
 fn Layout.row(self, leaf: Size) -> Size { heading_rows + leaf * @pitch }
 
-pub fn draw(edit frame: Frame, state: App, pitch: Size) {
+pub fn draw(edit frame: Frame, state: App, pitch: Size, support: ColorSupport) {
   layout = Layout(frame.columns, pitch, state.is_revealed)
   proposal = state.proposal()
   findings = state.findings()
-  draw_headings(edit frame, state.hidden, activity(state, proposal, findings), layout)
+  draw_headings(edit frame, state.hidden, activity(state, proposal, findings), layout, support)
 
   pens = List.filled_by(proposal.forks.size, at => match findings {
     some(found) => verdict_pen(at, found)
-    none => working_pen(at, state.join_in_hand())
+    none => working_pen(at, state.join_in_hand(), support)
   })
 
   frame.put_frame(
@@ -71,7 +72,7 @@ pub fn draw(edit frame: Frame, state: App, pitch: Size) {
   })
 
   for at, species in listed {
-    draw_species(edit frame, species, state.hidden, findings, layout, layout.row(at))
+    draw_species(edit frame, species, state.hidden, findings, layout, layout.row(at), support)
     if state.pick?.living_name() == species.name {
       frame.put(layout.name_column() - 1, layout.row(at), "►", palette.marker)
     }
@@ -84,6 +85,7 @@ pub fn draw(edit frame: Frame, state: App, pitch: Size) {
       listed,
       findings,
       layout,
+      support,
     )
   } else {
     draw_homes(edit frame, listed, layout)
@@ -105,14 +107,15 @@ fn draw_truth(
   listed: [Species],
   findings: Report?,
   layout: Layout,
+  support: ColorSupport,
 ) {
   name_column = layout.after_traits() + layout.gutter
   tree_column = name_column + names.max_length + 1
   title = " True ancestry "
-  frame.put(tree_column + layout.tree_width + 1 - title.size, 0, title, palette.heading)
-  arrows = footer.hints([("←→", "false families")])
+  frame.put(tree_column + layout.tree_width + 1 - title.size, 0, title, palette.heading(support))
+  arrows = footer.hints([("←→", "false families")], support)
   frame.put_row(tree_column + layout.tree_width + 1 - tui.row_width(arrows), 1, arrows)
-  pens = List.filled(truth.forks.size, Pen { style: palette.brass })
+  pens = List.filled(truth.forks.size, Pen { style: palette.brass(support) })
   frame.put_frame(
     tree_column,
     heading_rows,
@@ -122,28 +125,28 @@ fn draw_truth(
   var threads = Plate(wide_gutter - 1, frame.rows)
   for at, species in listed {
     place = truth.leaves.find(species.name) else panic("both trees have the same leaves")
-    frame.put(name_column, layout.row(place), species.name, name_style(species, findings))
+    frame.put(name_column, layout.row(place), species.name, name_style(species, findings, support))
     from = (0.0, F64(layout.row(at) * dots_down + 2))
     to = (F64(threads.columns * dots_across - 1), F64(layout.row(place) * dots_down + 2))
     threads.line(
       from,
       to,
-      if at == place { palette.faint } else { palette.of_shell(species.looks.shell()) },
+      if at == place { palette.faint } else { palette.of_shell(species.looks.shell(), support) },
     )
   }
 
   if layout.gutter == wide_gutter { return threads.print(edit frame, layout.after_traits(), 0) }
   for row in layout.row(0)..=layout.row(listed.size - 1) {
-    frame.put(layout.after_traits() + 1, row, "║", palette.brass)
+    frame.put(layout.after_traits() + 1, row, "║", palette.brass(support))
   }
 }
 
 // The classifier inks its tree in one join at a time.
-fn working_pen(fork: Size, in_hand: Size?) -> Pen {
+fn working_pen(fork: Size, in_hand: Size?, support: ColorSupport) -> Pen {
   match in_hand {
-    some(at) if fork == at => Pen { style: palette.busy, mark: '●' }
+    some(at) if fork == at => Pen { style: palette.busy(support), mark: '●' }
     some(at) if fork > at => Pen { style: palette.faint }
-    else => Pen { style: palette.brass }
+    else => Pen { style: palette.brass(support) }
   }
 }
 
@@ -155,12 +158,23 @@ fn verdict_pen(fork: Size, findings: Report) -> Pen {
   }
 }
 
-fn draw_headings(edit frame: Frame, hidden: [Trait], status: Str, layout: Layout) {
+fn draw_headings(
+  edit frame: Frame,
+  hidden: [Trait],
+  status: Str,
+  layout: Layout,
+  support: ColorSupport,
+) {
   frame.put(0, 0, "─".repeat(frame.columns), palette.faint)
-  frame.put(layout.margin - 1, 0, " The classifier ", palette.heading)
+  frame.put(layout.margin - 1, 0, " The classifier ", palette.heading(support))
   frame.put(layout.margin, 1, status, palette.faint)
   for at, kind in Trait.all {
-    style = if hidden.has(kind) { Style { dim: true, strike: true } } else { palette.heading }
+    style = if hidden.has(kind) {
+      Style { dim: true, strike: true }
+    } else {
+      palette.heading(support)
+    }
+
     frame.put(layout.trait_column(at) - 1, 0, " {at + 1} ", palette.plain)
     frame.put(layout.trait_column(at), 1, kind.name, style)
   }
@@ -187,8 +201,9 @@ fn draw_species(
   findings: Report?,
   layout: Layout,
   row: Size,
+  support: ColorSupport,
 ) {
-  frame.put(layout.name_column(), row, species.name, name_style(species, findings))
+  frame.put(layout.name_column(), row, species.name, name_style(species, findings, support))
   for at, kind in Trait.all {
     if hidden.has(kind) {
       frame.put(layout.trait_column(at), row, "░░░░░", palette.faint)
@@ -199,13 +214,13 @@ fn draw_species(
   }
 }
 
-fn name_style(species: Species, findings: Report?) -> Style {
+fn name_style(species: Species, findings: Report?, support: ColorSupport) -> Style {
   is_accused =
     findings is some(found) and found.focused() is some(family) and family.members.has(species.name)
   if is_accused {
     Style { ..palette.accused, reverse: true }
   } else {
-    palette.of_shell(species.looks.shell())
+    palette.of_shell(species.looks.shell(), support)
   }
 }
 

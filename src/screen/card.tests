@@ -4,7 +4,7 @@ import /src/habitat { Habitat }
 // Returns the lines of a card, in the room that it has at 80 by 24, or more.
 fn lines_of(species: Species, died_in: Int?, size: (Int, Int)) -> List<Text> {
   var frame = Frame.new(size)
-  draw(edit frame, species, died_in, true)
+  draw(edit frame, species, died_in, true, :ansi256)
   frame.text().lines().map(line => "{line}")
 }
 
@@ -34,7 +34,8 @@ test "any card is whole, with the longest names and dates" (forms: [Form; 6], ho
     }
 
     var alone = Frame.new(size)
-    portrait.engrave(beetle, size.1 - 1, 0.0, portrait.natural_inks(beetle)).print(edit alone, 0, 0)
+    portrait.engrave(beetle, size.1 - 1, 0.0, portrait.natural_inks(beetle, :ansi256))
+      .print(edit alone, 0, 0)
     expect dot_count(lines.join("")) == dot_count(alone.text())
   }
 }

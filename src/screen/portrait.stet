@@ -2,6 +2,7 @@
 //
 // Shapes are given for one side and mirrored. x runs from the tail to the horns and y out from the
 // spine, in units that are one dot each when the portrait is six rows tall.
+import colors { ColorSupport }
 import extra/tui { Style }
 import /src/anatomy/looks { Body, Feelers, Horns, Legs, Looks, Spots }
 import ./palette
@@ -17,8 +18,8 @@ pub data Inks { shell: Style, limbs: Style }
 
 pub const ghost_inks = Inks { shell: palette.faint, limbs: palette.faint }
 
-pub fn natural_inks(beetle: Looks) -> Inks {
-  Inks { shell: palette.of_shell(beetle.shell()), limbs: palette.brass }
+pub fn natural_inks(beetle: Looks, support: ColorSupport) -> Inks {
+  Inks { shell: palette.of_shell(beetle.shell(), support), limbs: palette.brass(support) }
 }
 
 // `stride` goes from -1 to 1 and back as the beetle walks.

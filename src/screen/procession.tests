@@ -34,7 +34,7 @@ test "each beetle has its own label, whole and apart, in a parade of any size" (
 
   for rows in [5, 6, 7, 10] {
     var frame = Frame.new((120 + Int(extra_columns), rows))
-    draw(edit frame, state.parade, generation, findings)
+    draw(edit frame, state.parade, generation, findings, :ansi256)
 
     // The screen's edges may cut the first word and the last.
     words = label_words(frame)
