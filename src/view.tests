@@ -854,3 +854,27 @@ test "a card outlasts the record of its death" {
     _ = visitor.press("g\r")
   }
 }
+
+// What a terminal that marks pastes sends for one.
+fn pasted(text: Str) -> Text { "\x1b[200~{text}\x1b[201~" }
+
+test "a pasted number counts as typed, and its line end isn't Enter" {
+  var visitor = paused(5)
+  _ = visitor.go_to(5)
+  asked = visitor.press("g" + pasted("12" + each("\n", "\r", "\r\n")))
+  expect asked.contains("? 12 ") and asked.contains("generation 5 of 30")
+  expect visitor.press("\r").contains("generation 12 of 30 · 10 species")
+  expect visitor.press("g2{pasted("71")}{backspace}\r").contains("generation 27 of 30")
+}
+
+test "a paste's letters are never keys, and its digits act only while g asks" {
+  var visitor = paused(5)
+  before = visitor.press("")
+  expect visitor.press(pasted("n2q")) == before and not visitor.session.has_quit()
+  expect visitor.press("g" + pasted("n1 q7r")).contains("? 17 ")
+  expect visitor.press("\r").contains("generation 17 of 30") and not visitor.state.is_revealed
+
+  refused = visitor.press("g{pasted("9".repeat(20_000))}\r")
+  expect refused.contains("outside the record") and refused.contains("generation 17 of 30")
+  expect visitor.press(pasted("1")) == refused
+}
