@@ -878,3 +878,26 @@ test "a paste's letters are never keys, and its digits act only while g asks" {
   expect refused.contains("outside the record") and refused.contains("generation 17 of 30")
   expect visitor.press(pasted("1")) == refused
 }
+
+test "whenever it comes, any paste does just what typing its digits into a question would" (
+  choices: [u8; 5],
+  asks: Bool,
+  pieces: List<u8>,
+  other: Char,
+) {
+  keys = [" ", "n", "r", "3", "g", "g7", "g99\r", "\r", escape, down_arrow]
+  scraps = "0129ngq -٣２\r\n\x03\x1a{backspace}{escape}[{other}".char_list()
+  text = pieces.map(piece => "{scraps[piece % scraps.size]}").join("")
+  before = choices.map(choice => copy keys[choice % keys.size]).join("")
+    + if asks { "g" } else { "" }
+
+  var paster = Visitor(5), typist = Visitor(5)
+  _ = (paster.press(before), typist.press(before))
+  digits = text.char_list().filter(glyph => glyph is '0'..='9').map(digit => "{digit}").join("")
+  typed = if typist.state.typed is none { "" } else { digits }
+  expect paster.press(pasted(text)) == typist.press(typed)
+  expect paster.state.typed == typist.state.typed and not paster.session.has_quit()
+
+  // Nothing has changed out of sight either.
+  expect paster.press("\rn") == typist.press("\rn")
+}
