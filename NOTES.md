@@ -22,6 +22,7 @@ None.
 12. On any terminal with colors, the true tree, the headings and an unjudged tree never have the color
     of a verdict. A beetle's name and its thread between the trees count as the beetle, and keep its
     shell's color.
+13. A paste can add digits to g's question, and can do nothing else.
 
 ## Other rules that a user would notice
 - The parade opens at generation 30 of one founder's descendants, and from generation 6 on has 7 to
@@ -51,6 +52,8 @@ None.
   species. Going to the generation that's shown changes nothing. Hidden traits and the reveal stay.
 - While g asks, only digits, Backspace (or Ctrl-H), Enter, Esc and Ctrl-C act. Enter alone goes to
   the furthest.
+- While g asks, a paste's digits 0 to 9 count as typed, in order, so "-1,2" is 12. A pasted line end
+  isn't Enter, and no paste clears a refusal. A terminal that doesn't mark pastes sends them as keys.
 - ↓ starts at the table's top row and ↑ at its bottom, and both go round. Picking never pauses, and
   hiding a trait keeps the same species picked.
 - Back past a birth, the pick passes to the parent. Forward through a split, it passes to the

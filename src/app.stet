@@ -160,6 +160,21 @@ pub fn App.type_digit(edit self, digit: Char) {
   if edit @typed is some(digits) { digits.push_char(digit) }
 }
 
+pub fn App.paste(edit self, text: Str) {
+  // It adds its digits to an open question, in order, and does nothing else.
+  claim identical(self, App { ..old self, typed: @typed })
+  claim match old @typed {
+    some(earlier) => @typed is some(digits)
+      and digits.bytes == earlier.bytes + text.bytes.filter(byte => byte is '0'..='9')
+    none => @typed is none
+  }
+
+  edit digits = @typed else return
+  for byte in text.bytes {
+    if byte.is_digit() { digits.push(byte) }
+  }
+}
+
 pub fn App.erase_digit(edit self) {
   if edit @typed is some(digits) { _ = digits.pop() }
 }

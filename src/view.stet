@@ -95,6 +95,7 @@ fn handle_question(edit state: App) {
   // Taking every other key but Ctrl-C keeps even Ctrl-Z from acting.
   ui.on_event(event => {
     if event is :key(:char(digit), :plain) and digit.is_digit() { state.type_digit(digit) }
+    if event is :paste(text) { state.paste(text) }
     event is not :key(:char('c'), :ctrl)
   })
 }
