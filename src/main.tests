@@ -13,6 +13,9 @@ with Env = FakeEnv.new(),
   Stdout, Console = FakeStdout.new(),
   Terminal = FakeTerminal.new()
 
+// Takes a terminal back to the shell's screen.
+const leave_screen = "\x1b[?1049l"
+
 test "q quits, and the terminal is put back" {
   // If the q were lost, the program would rightly keep running.
   run_as_written()
@@ -22,10 +25,12 @@ test "q quits, and the terminal is put back" {
   expect Stdout.out.contains("BEETLE CABINET")
 }
 
-test "Ctrl-C isn't a success" {
+test "Ctrl-C isn't a success, but it leaves the seed, even while g asks" {
   run_as_written()
-  Stdin.after(1s, "\x03")
-  expect main() == 130 and not Stdout.out.contains("seed")
+  Env.arguments = ["--seed", "5"]
+  Stdin.after(1s, each(" \x03", " g1\x03"))
+  expect main() == 130 and Terminal.mode is :normal
+  expect Stdout.out.ends_with("{leave_screen}seed 5\n")
 }
 
 test "Ctrl-C acts while g is asking, and q doesn't" {
@@ -90,7 +95,7 @@ fn screen_after(keys: Str, setting: (Str, Str), seed: Int = 5) -> Frame {
   expect main() == 0
 
   var pane = tui.Pane.new(Terminal.columns, Terminal.rows, 0)
-  _ = pane.push(Stdout.out.cut_bytes("\x1b[?1049l").0)  // up to where it leaves the screen
+  _ = pane.push(Stdout.out.cut_bytes(leave_screen).0)
   pane.frame(0)
 }
 
