@@ -262,3 +262,19 @@ test "with 16 colors, every cell keeps its meaning, and none is bright yellow or
     expect cell == Cell { ..model, style: Style { ..model.style, color, bold } }
   }
 }
+
+test "however the keys end it, and on whatever screen, the last line brings the same world back" (
+  extra_columns: u8,
+  extra_rows: u8,
+  choices: [u8; 4],
+) {
+  run_as_written()
+  (last_keys, exit_code) = each(("q", 0), ("\x03", 130), ("g1\x03", 130))
+  Stdin.after(10ms, any_visit(extra_columns, extra_rows, choices))
+  Stdin.after(100ms, last_keys)
+  expect Int(main()) == exit_code and Terminal.mode is :normal
+
+  (drawn, left) = Stdout.out.cut_bytes(leave_screen)
+  seed = left?.strip_prefix("seed ")?.strip_suffix("\n")?.to_int() else panic("it leaves no seed")
+  expect App(seed).world.population.living.all(species => drawn.contains(species.name))
+}
