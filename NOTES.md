@@ -74,4 +74,5 @@ None.
 - With 16 colors, red is only for false families and ruby beetles, and green only for true families
   and jade beetles. Amber is yellow, azure blue and plum magenta. What's brass with more colors has
   the terminal's usual color. Nothing yellow or cyan is bright, or bold, which often shows as bright.
-- Nothing is saved. Quitting by q prints "seed N". Ctrl-C prints nothing, and exits with 130.
+- Nothing is saved. Both q and Ctrl-C print "seed N", and Ctrl-C exits with 130. A signal or a closed
+  terminal ends the program without it.

@@ -50,7 +50,7 @@ one gets larger beetles, threads between the trees, and more room for the notes.
 | ← → | Chooses which false family to explain |
 | ↑ ↓ | Picks a species in the table, and shows its card |
 | Esc | Drops the pick and its card |
-| q | Quits, and leaves the world's seed on the terminal |
+| q, Ctrl-C | Quits, and leaves the world's seed on the terminal |
 
 Try pausing on a false family and hiding the trait that fooled the classifier. Does it do better?
 

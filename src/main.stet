@@ -19,8 +19,9 @@ Options is cli.Cli
 // How long the program has to finish after a signal such as SIGTERM.
 const time_to_stop = 5s
 
-// Takes over the terminal, runs the view until it ends, and then puts the terminal back.
-fn run_on_screen(edit app: App) -> ui.Ending {
+// Takes over the terminal, runs the view until it ends, and then puts the terminal back. Returns
+// none if a signal stopped it.
+fn run_on_screen(edit app: App) -> ui.Ending? {
   (ending, received) = terminal.full_screen(time_to_stop, screen => with ScreenIo = screen.io() {
     // Without Alt, a key that comes quickly after Esc is still a key of its own.
     options = ui.Options { uses_mouse: false, uses_alt: false }
@@ -31,8 +32,9 @@ fn run_on_screen(edit app: App) -> ui.Ending {
   })
 
   // If a signal stopped the program, it exits by that signal once main has returned.
-  if received is some(signal) { Signals.exit_with_signal(signal) }
-  ending
+  signal = received else return ending
+  Signals.exit_with_signal(signal)
+  none
 }
 
 fn main() -> u8 {
@@ -42,11 +44,13 @@ fn main() -> u8 {
     return io.report(1, "beetles: can't use the terminal: {e}")
   }
 
+  last_line = "seed {app.record.seed}"
   match ending {
-    :quit => {
-      Console.print("seed {app.record.seed}")
-      0
-    }
-    :interrupted => 130  // as a shell reports Ctrl-C
+    some(:quit) => Console.print(last_line)
+    // Besides Ctrl-C, this may be a terminal that has closed, and then there's nobody to tell.
+    some(:interrupted) => io.write_stdout("{last_line}\n") catch _ {}
+    none => {}
   }
+
+  if ending is some(:quit) { 0 } else { 130 }  // as a shell reports Ctrl-C
 }
