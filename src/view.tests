@@ -901,3 +901,34 @@ test "whenever it comes, any paste does just what typing its digits into a quest
   // Nothing has changed out of sight either.
   expect paster.press("\rn") == typist.press("\rn")
 }
+
+test "a short card counts the forms that it leaves out, beside the last that it shows" {
+  var visitor = Visitor(5, (80, 23))
+  concealed = visitor.press(" " + down_arrow.repeat(4) + "nn").lines().map(line => squeezed(line))
+  expect concealed[1].starts_with("Ptinola died out")
+  expect concealed[6].ends_with(" an amber shell +1 more")
+  expect squeezed(visitor.press("r").lines()[6])
+    .ends_with(" an amber shell arose in 0 in Lampator +1 more")
+
+  visitor.session.resize((80, 22))
+  expect squeezed(visitor.press("").lines()[5])
+    .ends_with(" an oval body arose in 20 in Pimator +2 more")
+
+  visitor.session.resize((80, 24))
+  whole = on_stage(visitor.press(""))
+  expect whole.count("arose in") == 6 and whole.contains("short feelers")
+  expect not whole.contains("more")
+
+  visitor.session.resize((80, 21))
+  expect not visitor.press("").contains("Ptinola died out")
+}
+
+test "a short card takes no rows from the table or the notes" {
+  var visitor = Visitor(5, (80, 23))
+  screen = visitor.press(" " + "n".repeat(10) + "r" + down_arrow)
+  lines = screen.lines()
+  expect lines[1].starts_with(" Aurella lives") and lines[6].ends_with(" +1 more")
+  expect drawn_families(screen).keys().any(family => family.size == 10)
+  expect lines[19].contains("False family") and lines[20].contains("Their nearest ancestor")
+  expect lines[21].contains("an azure shell") and lines[21].ends_with("generations 38 and 39")
+}
