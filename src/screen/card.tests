@@ -52,3 +52,39 @@ test "at 80 columns, a dead species' card has all of its hint until the dates ha
   expect lines_of(species, 100_000, (80, 7))[0].trim_end()
     == " Chrysella died out in 100000 in the meadow · born in 99998 of Silphella   esc"
 }
+
+type Date = Int where it >= 0
+
+test "at 80 columns or more, a card of any height gives each form or counts it" (
+  forms: [Form; 6],
+  date: Date,
+  extra_columns: u8,
+  is_revealed: Bool,
+) {
+  beetle = Looks { forms }
+  for (rows, arose_in) in [2, 3, 4, 5, 6, 7, 8].flat_map(rows => [
+    (rows, date),
+    (rows, 9_999_999),
+  ]) {
+    species = Species { ..Species.founder("Tenebella", beetle, :pond), origins: [arose_in; 6] }
+    var frame = Frame.new((80 + extra_columns / 8, rows))
+    draw(edit frame, species, none, is_revealed, :ansi256)
+    lines = frame.text().lines().map(line => "{line}")
+    listed = lines.filter(line => {
+      Trait.all.any(kind => line.contains(" {beetle.feature(kind).phrase()}"))
+    })
+
+    left_out = 6 - listed.size
+    expect lines.count(line => line.contains("more")) == Int(left_out > 0)
+    expect left_out == 0 or listed[listed.size - 1].ends_with(" +{left_out} more")
+
+    // The count covers nothing.
+    if is_revealed and arose_in <= 9_999_999 {
+      expect listed.all(line => "{line} ".contains(" arose in {arose_in} in Tenebella "))
+    }
+
+    var alone = Frame.new((80, rows))
+    portrait.engrave(beetle, rows - 1, 0.0, portrait.ghost_inks).print(edit alone, 0, 0)
+    expect dot_count(frame.text()) == dot_count(alone.text())
+  }
+}
