@@ -23,6 +23,7 @@ None.
     of a verdict. A beetle's name and its thread between the trees count as the beetle, and keep its
     shell's color.
 13. A paste can add digits to g's question, and can do nothing else.
+14. At 80 columns or more, a card gives all six forms, or says how many it leaves out.
 
 ## Other rules that a user would notice
 - The parade opens at generation 30 of one founder's descendants, and from generation 6 on has 7 to
@@ -66,6 +67,8 @@ None.
   may be older than the record, and a name there is that of the species that had it then.
 - At 80 by 24, the keys are named on the bottom line, but ←→ above the true tree and Esc on the card.
   Where long names and dates need the card's top line, "esc drop" is shortened to "esc".
+- A short card leaves out its last forms, and takes no rows from the table or the notes. Its count
+  covers nothing at 80 columns until a date has nine digits, and then the end of that line's origin.
 - A key that comes straight after Esc is a key of its own, so Alt and a letter acts as both of those.
 - The notes take the table's spare rows before they drop a date or cut a list. A list that still
   doesn't fit ends with a count of the rest. There's no paging.

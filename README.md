@@ -10,7 +10,8 @@ the most similar. Sometimes it's fooled by strangers that grew alike.
 
 It needs a UTF-8 terminal whose font has braille. 80 by 24 shows the parade and both trees. A larger
 one gets larger beetles, threads between the trees, and more room for the notes. A screen under 80 by
-24 may cut things, the specimen card included.
+24 may cut things. A whole specimen card needs 24 rows. At 23 or 22 it counts the forms that it leaves
+out, as "+1 more" or "+2 more", and under 22 there's no card.
 
 ```text
  THE ENDLESS BEETLE CABINET  paused                   generation 32 · 7 species
@@ -44,7 +45,7 @@ one gets larger beetles, threads between the trees, and more room for the notes.
 | Space | Pauses the parade, or lets it march on |
 | n | Skips to the next generation |
 | b | Pauses, and goes back one generation |
-| g | Pauses, and asks for a generation. Enter goes there, or alone to the furthest, and Esc cancels |
+| g | Pauses, and asks for a generation, which you can type or paste. Enter goes there, or alone to the furthest, and Esc cancels |
 | 1 to 6 | Hides a trait from the classifier, or shows it again |
 | r | Reveals the true ancestry, marks each proposed family ✓ or ✗, and highlights lookalike traits |
 | ← → | Chooses which false family to explain |
@@ -122,6 +123,8 @@ These rules hold for every seed, in the past as in the present. The proofs leave
   only species then living.
 - While g asks, no key steps, marches, hides, reveals, picks or quits. The exception is Ctrl-C,
   which is only tested.
+- Pasting adds the text's digits to g's question, in order, and changes nothing else. With no question
+  open it changes nothing. That a terminal's paste does just this, and acts as no key, is only tested.
 - Once you've picked, the card has a species until you press Esc. Either it's alive in the generation
   shown, or it really died out by then and is kept as it last lived.
 - When time moves, the pick stays put or passes to a true ancestor or descendant, never to a namesake.
@@ -142,10 +145,11 @@ These rules hold for every seed, in the past as in the present. The proofs leave
 - The card is whole at 80 by 24, with dates of up to seven digits, and tells no birth or origin while
   the truth is concealed. At that size the keys are all named, and the notes drop a date or count a
   list only when no row is empty.
+- At 80 columns or more, a card that's short of rows counts the forms that it leaves out.
 - No heading, true tree or unjudged tree has the color of a verdict, with 16 colors or with 256.
 - Three seeds have the history that they had before there was a record.
 - Each key does its job, screens of many sizes can be drawn, and the built program runs on a
-  terminal.
+  terminal. Both q and Ctrl-C leave the seed, and a signal or a closed terminal ends it.
 - The order of the parade and the look of its ghosts, and that no species has the name of an
   ancestor on record.
 - Nothing else panics. In the classifier, the verdicts, travel and the drawing, an index or a lookup

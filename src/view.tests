@@ -928,7 +928,9 @@ test "a short card takes no rows from the table or the notes" {
   screen = visitor.press(" " + "n".repeat(10) + "r" + down_arrow)
   lines = screen.lines()
   expect lines[1].starts_with(" Aurella lives") and lines[6].ends_with(" +1 more")
-  expect drawn_families(screen).keys().any(family => family.size == 10)
+  names = visitor.state.proposal().leaves
+  expect names.size == 10
+  for at, name in names { expect lines[9 + at].cut_text("║").0.contains(name) }
   expect lines[19].contains("False family") and lines[20].contains("Their nearest ancestor")
   expect lines[21].contains("an azure shell") and lines[21].ends_with("generations 38 and 39")
 }

@@ -8,6 +8,7 @@ import ./palette
 import ./portrait
 
 const form_width = 20
+const min_columns = 80  // A narrower screen just cuts off the right side.
 
 pub fn draw(
   edit frame: Frame,
@@ -38,13 +39,23 @@ pub fn draw(
 
   column = portrait.width(portrait_rows) + 4
   top = 1 + max(portrait_rows - looks.trait_count, 0) / 2
-  for at, kind in Trait.all {
+  listed = Trait.all.first_items(portrait_rows)
+  for at, kind in listed {
     frame.put(column, top + at, species.looks.feature(kind).phrase(), palette.plain)
     if is_revealed {
       origin = "arose in {species.origin(kind)} in {species.originator(kind)}"
       frame.put(column + form_width, top + at, origin, palette.plain)
     }
   }
+
+  if listed.size < looks.trait_count { draw_count(edit frame, looks.trait_count - listed.size) }
+}
+
+// Follows the last form's words. It only has to cover their end once a date has nine digits.
+fn draw_count(edit frame: Frame, left_out: Int) {
+  count = "  +{left_out} more"
+  (column, row) = frame.write_position()
+  frame.put(min(column, max(frame.columns, min_columns) - count.size), row, count, palette.plain)
 }
 
 // The hint gives way to a long heading: first its margin goes, and then its second word.
