@@ -55,6 +55,12 @@ fn main() {
   wait_for(terminal, edit screen, "died out in")
   terminal.add("g131\r".bytes)
   wait_for(terminal, edit screen, " lives ")
+
+  // The library splits a paste of over 16 MiB into several.
+  terminal.add("g\x1b[200~{"0".repeat(17 << 20)}\r132q\x1b[201~".bytes)
+  wait_for(terminal, edit screen, "0132 ")
+  terminal.add("\r".bytes)
+  wait_for(terminal, edit screen, "generation 132 of 1131")
   terminal.add("q".bytes)
   wait_for(terminal, edit screen, "seed ")
 
