@@ -1,5 +1,9 @@
 # Reviews
 
+The owner has settled every question below. The short card, the pasted number, the 16 colors and
+Ctrl-C's seed are now as NOTES.md says. The rest stay as they are: the seed needn't be on the screen,
+the parade always opens at 30, and a paste that never ends needs no guard.
+
 ## 2027-01-08, at 7ed1484
 No bug found.
 
