@@ -1,10 +1,5 @@
 # Notes
 
-## Open questions
-- From 96 columns, a thread that crosses between the trees has its beetle's color, so with 16 colors a
-  ruby's is red and a jade's green. That's taken to be the beetle, and not the true tree (rule 12).
-  Should those threads be plain?
-
 ## Rules that must always hold
 1. The classifier never sees the true ancestry: its tree comes from the living beetles alone. In the
    past, those are the beetles then living.
