@@ -12,7 +12,7 @@ import ./screen/notes
 import ./screen/palette
 import ./screen/procession
 
-const tick_time = 80ms
+pub const tick_time = 80ms
 const roomy_rows = 36
 const min_note_rows = 3
 const min_parade_rows = 5

@@ -1,29 +1,10 @@
 import ./evolution { World }
-import ./report { Report }
-
-// Someone sitting at the toy, with no real terminal.
-type Visitor { state: App, session: ui.Session }
-
-fn Visitor.new(seed: Int, size: (Int, Int) = (80, 24)) -> Visitor {
-  Visitor { state: App(seed), session: ui.Session.new(size) }
+import ./screen/reading {
+  below_the_parade, bottom_line, cabinet_rows, drawn_families, drawn_true_families, engraving,
+  last_stage_line, marked, on_stage, squeezed, stage_lines, stage_runs, table_and_notes,
 }
-
-fn Visitor.look(edit self) -> tui.Frame {
-  @session.render((edit provider) => with ui.View = edit provider { show(edit @state, :ansi256) })
-}
-
-fn Visitor.press(edit self, keys: Str) -> Text {
-  @session.send_keys(keys, uses_alt: false)
-  @look().text()
-}
-
-fn Visitor.wait(edit self, ticks: Int) -> Text {
-  for _ in 0..ticks {
-    _ = @look()
-    @session.advance(tick_time)
-  }
-
-  @look().text()
+import ./visitor {
+  Visitor, backspace, down_arrow, escape, fooled_twice, left_arrow, paused, right_arrow, up_arrow,
 }
 
 test "the screen shows every living species with its traits, and the keys" {
@@ -31,7 +12,7 @@ test "the screen shows every living species with its traits, and the keys" {
   screen = visitor.press("")
   for species in visitor.state.world.population.living {
     words = [species.name] + Trait.all.map(kind => species.looks.feature(kind).word())
-    expect screen.words().list().join(" ").contains(words.join(" "))
+    expect squeezed(screen).contains(words.join(" "))
   }
 
   expect screen.contains("generation 30") and screen.contains("q quit")
@@ -89,8 +70,6 @@ test "hiding, revealing, choosing and picking neither hurry evolution nor hold i
   expect visitor.state.world.generation == 31
 }
 
-fn engraving(screen: Str) -> List<Char> { screen.char_list().filter(glyph => glyph is '⠁'..='⣿') }
-
 test "the beetles march, and give way to the tree on a short screen" {
   var visitor = Visitor(1)
   before = engraving(visitor.wait(0))
@@ -101,21 +80,6 @@ test "the beetles march, and give way to the tree on a short screen" {
   expect engraving(screen).is_empty()
   expect visitor.state.proposal().leaves.all(name => screen.contains(name))
 }
-
-const right_arrow = "\x1b[C"
-const left_arrow = "\x1b[D"
-const up_arrow = "\x1b[A"
-const down_arrow = "\x1b[B"
-
-// Pauses, reveals the truth and steps on until at least two families are false.
-fn fooled_twice() -> Visitor {
-  var visitor = Visitor(4)
-  _ = visitor.press(" r")
-  while visitor.findings().false_families.size < 2 { _ = visitor.press("n") }
-  visitor
-}
-
-fn Visitor.findings(self) -> Report { @state.findings() else panic("the truth is revealed") }
 
 test "no verdict shows until the truth is revealed" {
   var visitor = Visitor(3)
@@ -229,69 +193,10 @@ test "a lookalike is shown with the generations in which it really arose" {
 
 test "a ghost stays a ghost when a new species is given its name" {
   var visitor = Visitor(1, (600, 24))
-  while visitor.state.world.generation < 203 { visitor.state.step() }
+  visitor.step_to(203)
   expect visitor.press(" ").contains("203 Noctites dies out")
   screen = visitor.press("n")
   expect screen.contains("Noctites (") and screen.contains("Noctites †")
-}
-
-// Follows a branch of a tree to the right, as a reader's eye would, and returns the names that it
-// leads to. It notes the mark on each fork that it passes.
-fn read_branch(
-  rows: [List<Char>],
-  row: Size,
-  start: Size,
-  edit marks: Map<List<Text>, Char>,
-) -> List<Text> {
-  var column = start
-  while rows[row][column] == '─' { column += 1 }
-  if rows[row][column] == ' ' {
-    rest = rows[row][column..].map(glyph => "{glyph}").join("")
-    return [rest.trim_start().cut(' ').0]
-  }
-
-  // In a tight tree, a fork can be level with its upper arm.
-  var top = row, bottom = row
-  while rows[top - 1][column] is '│' | '╭' { top -= 1 }
-  while rows[bottom][column] != '╰' { bottom += 1 }
-  upper = read_branch(rows, top, column + 1, edit marks)
-  members = upper + read_branch(rows, bottom, column + 1, edit marks)
-  marks[members] = if rows[row][column] == '┬' { '┤' } else { rows[row][column] }
-  members
-}
-
-// Returns the rows below the cabinet's top edge, all of one width.
-fn cabinet_rows(screen: Str) -> List<List<Char>> {
-  lines = screen.lines()
-  heading = lines.find_where(line => line.contains("The classifier")) else panic("it's shown")
-  height = cabinet.height(if lines.size > roomy_rows { 2 } else { 1 })
-  end = lines.find_where(line => line.contains("False family")) else lines.size
-  lines[heading + 1..min(heading + height, end)].map(line => line.pad_end(200).char_list())
-}
-
-// Returns each family of the leftmost tree, with the glyph at its fork.
-fn read_tree(rows: [List<Char>]) -> Map<List<Text>, Char> {
-  first_forks = rows.map(row => row.find_where(glyph => glyph is '┤' | '┬' | '✓' | '✗') else 999)
-  root = first_forks.find_min_by(column => column) else panic("it has rows")
-  var marks = Map<List<Text>, Char>()
-  _ = read_branch(rows, root, first_forks[root], edit marks)
-  marks
-}
-
-fn drawn_families(screen: Str) -> Map<List<Text>, Char> { read_tree(cabinet_rows(screen)) }
-
-// Reads the true tree in a mirror, which spells its names backward.
-fn drawn_true_families(screen: Str) -> List<List<Text>> {
-  mirror = cabinet_rows(screen).map(row => row.reversed().map(glyph => match glyph {
-    '╮' => '╭'
-    '╯' => '╰'
-    '├' => '┤'
-    else => glyph
-  }))
-
-  read_tree(mirror).keys().map(family => {
-    family.map(name => name.char_list().reversed().map(glyph => "{glyph}").join(""))
-  })
 }
 
 test "the screen shows the proposed tree, and revealing only puts each verdict on its own fork" {
@@ -335,7 +240,7 @@ test "each digit covers just its own column, and the parade still shows that tra
   for species in visitor.state.world.population.living {
     var words = Trait.all.map(kind => species.looks.feature(kind).word())
     words[at] = "░░░░░"
-    expect screen.words().list().join(" ").contains("{species.name} {words.join(" ")}")
+    expect squeezed(screen).contains("{species.name} {words.join(" ")}")
   }
 }
 
@@ -388,7 +293,7 @@ test "two long labels side by side are both whole in the smallest parade" {
 
 test "a lookalike's third date is whole at 80 by 24, two hours into a run" {
   var visitor = Visitor(2)
-  while visitor.state.world.generation < 1424 { visitor.state.step() }
+  visitor.step_to(1424)
   screen = visitor.press(" r{right_arrow}")
   expect screen.contains("Lookalike: an azure shell") and screen.contains("1352, 1404 and 1417")
 }
@@ -409,16 +314,6 @@ test "a thread is level just where the two trees have the same name" {
 
   expect level > 0 and slanted > 0
 }
-
-// The ticket's cases start like this: at 80 by 24, and paused in generation 30.
-fn paused(seed: Int) -> Visitor {
-  var visitor = Visitor(seed)
-  _ = visitor.press(" ")
-  visitor
-}
-
-// Returns the screen's words, with one space between each two.
-fn squeezed(screen: Str) -> Text { screen.words().list().join(" ") }
 
 test "b goes back to a generation as it was, and n goes on beyond the furthest" {
   var visitor = paused(5)
@@ -442,11 +337,11 @@ test "b goes back to a generation as it was, and n goes on beyond the furthest" 
 
 test "b pauses, clears the parade of ghosts and the unborn, and keeps my settings" {
   var visitor = Visitor(5, (600, 24))
-  expect visitor.press("nnnnnnn3r").lines()[7].contains("†")
+  expect last_stage_line(visitor.press("nnnnnnn3r")).contains("†")
   screen = visitor.press("b")
   expect screen.contains("paused") and screen.contains("True ancestry")
   expect visitor.state.hidden == [:legs]
-  labels = screen.lines()[7]
+  labels = last_stage_line(screen)
   marching = labels.words().filter(word => word[0] is 'A'..='Z').map(word => "{word}")
   expect not labels.contains("†")
   expect Set.of(marching[..marching.size - 1]) == Set.of(visitor.state.proposal().leaves)
@@ -478,15 +373,6 @@ test "in the past, the trees and the notes are those that were shown at the time
   for screen in seen.reversed() { expect below_the_parade(visitor.press("b")) == screen }
 }
 
-fn below_the_parade(screen: Str) -> Text {
-  screen.cut_text("The classifier").1 else panic("it's shown")
-}
-
-const escape = "\x1b"
-const backspace = "\x7f"
-
-fn Visitor.go_to(edit self, generation: Int) -> Text { @press("g{generation}\r") }
-
 test "g pauses and asks, and then only digits, Backspace, Enter and Esc act" {
   var visitor = Visitor(5)
   asked = visitor.press("g")
@@ -506,12 +392,13 @@ test "g pauses and asks, and then only digits, Backspace, Enter and Esc act" {
 
 test "g refuses what's outside the record, and marching goes on from its start" {
   var visitor = paused(5)
-  while visitor.state.world.generation < 1100 { visitor.state.step() }
-  before = visitor.press("").lines()[..23].join("\n")
+  visitor.step_to(1100)
+  at_rest = visitor.press("")
+  before = at_rest.cut_text(bottom_line(at_rest)).0
   expect visitor.press("g").contains("(100 to 1100)")
   _ = visitor.press(escape)
   for number in ["99", "1101", "9".repeat(30), "9".repeat(200)] {
-    question = visitor.press("g{number}").lines()[23]
+    question = bottom_line(visitor.press("g{number}"))
     expect question.contains("{number.last_bytes(8)} ") and question.contains("esc cancel")
     screen = visitor.press("\r")
     expect screen.starts_with(before) and screen.contains("outside the record")
@@ -533,21 +420,6 @@ test "a generation that's travelled to has its full time, and staying put change
   expect visitor.go_to(30) == before and visitor.state.ticks == 10
   _ = visitor.go_to(12)
   expect visitor.state.ticks == 0
-}
-
-// Returns the name in the row that's marked.
-fn marked(screen: Str) -> Text? {
-  rest = try screen.cut_text("►").1
-  rest.cut(' ').0
-}
-
-fn Visitor.pick(edit self, name: Str) -> Text {
-  for _ in 0..evolution.max_species {
-    screen = @press(down_arrow)
-    if marked(screen) == name { return screen }
-  }
-
-  panic("{name} isn't in the table")
 }
 
 test "the arrows go round the table from either end, Esc drops the pick, and none of them pauses" {
@@ -584,7 +456,7 @@ test "the pick goes back to its ancestors, and forward to the species that was p
 
 test "a namesake is a stranger to the pick" {
   var visitor = paused(1)
-  while visitor.state.world.generation < 204 { visitor.state.step() }
+  visitor.step_to(204)
   _ = visitor.press("r")
   expect visitor.pick("Noctites").contains("born in 204 of Ptinula")
   expect marked(visitor.go_to(202)) == "Ptinula"
@@ -599,11 +471,6 @@ test "a namesake is a stranger to the pick" {
   rows = visitor.state.proposal().leaves
   (key, row) = each((down_arrow, 0), (up_arrow, rows.size - 1))
   expect marked(visitor.press(key)) == rows[row]
-}
-
-// Returns the words where the parade or the card is, without the pictures.
-fn on_stage(screen: Str) -> Text {
-  screen.lines()[1..8].join(" ").words().filter(word => engraving(word).is_empty()).join(" ")
 }
 
 test "the founder's card has no parent, and dates every form to itself" {
@@ -650,7 +517,7 @@ test "a card credits each form to the species in which it arose" {
 
 test "a card tells of what's older than the record" {
   var visitor = paused(5)
-  while visitor.state.world.generation < 1100 { visitor.state.step() }
+  visitor.step_to(1100)
   _ = visitor.press("rg100\r")
   var early = paused(5)
   _ = early.press("r" + "n".repeat(70))
@@ -690,7 +557,7 @@ test "at 80 by 24, no row is empty while a note is cut, and no note covers a spe
   for _ in 0..60 {
     screen = visitor.press("n{right_arrow}")
     below = below_the_parade(screen)
-    expect not below.contains("…") and screen.lines()[23].contains("q quit")
+    expect not below.contains("…") and bottom_line(screen).contains("q quit")
     expect drawn_families(screen).size == visitor.state.world.population.living.size - 1
     if below.contains(" more") or below.contains("that arose separately") {
       expect not below.lines().any(line => line.is_blank())
@@ -730,7 +597,7 @@ test "any journey can be drawn on a screen of any size, and leaves the world as 
 
 // Returns the styles of the card's portrait and of its name.
 fn Visitor.card_inks(edit self, name: Str) -> List<Style> {
-  runs = @look().runs()[1..8].flat_map(row => copy row)
+  runs = stage_runs(@look()).flat_map(row => copy row)
   inked = runs.filter(run => run.text == name or not engraving(run.text).is_empty())
   expect inked.any(run => run.text == name) and inked.size > 1
   inked.map(run => run.style)
@@ -762,7 +629,7 @@ test "a dead species keeps its card, in gray, and tells its history only once th
 
 test "going back over a death picks the species again, and going forward brings the same card" {
   var visitor = mourning_elatella()
-  card_rows = visitor.look().runs()[1..8]
+  card_rows = stage_runs(visitor.look())
   screen = visitor.press("b")
   expect screen.contains("generation 36 of 37") and marked(screen) == "Elatella"
   expect on_stage(screen).starts_with("Elatella lives in the caves")
@@ -771,9 +638,9 @@ test "going back over a death picks the species again, and going forward brings 
 
   later = visitor.press("nnnnnn")
   expect later.contains("generation 42 · ") and later.contains("Elatella died out in 37")
-  expect visitor.look().runs()[1..8] == card_rows
+  expect stage_runs(visitor.look()) == card_rows
   expect on_stage(visitor.press("2")).contains("cross bands")
-  expect visitor.look().runs()[1..8] == card_rows
+  expect stage_runs(visitor.look()) == card_rows
 }
 
 test "a dead pick goes back to its ancestors, and forward to its death and not to its sister" {
@@ -842,7 +709,7 @@ test "a death doesn't pause the parade, and the card stays as time goes on" {
 test "a card outlasts the record of its death" {
   var visitor = mourning_elatella()
   dead = on_stage(visitor.press("r"))
-  while visitor.state.world.generation < 1036 { visitor.state.step() }
+  visitor.step_to(1036)
   expect marked(visitor.go_to(36)) == "Elatella"
   expect on_stage(visitor.press("g\r")) == dead
 
@@ -904,17 +771,21 @@ test "whenever it comes, any paste does just what typing its digits into a quest
 
 test "a short card counts the forms that it leaves out, beside the last that it shows" {
   var visitor = Visitor(5, (80, 23))
-  concealed = visitor.press(" " + down_arrow.repeat(4) + "nn").lines().map(line => squeezed(line))
-  expect concealed[1].starts_with("Ptinola died out")
-  expect concealed[6].ends_with(" an amber shell +1 more")
-  expect squeezed(visitor.press("r").lines()[6])
+  concealed = visitor.press(" " + down_arrow.repeat(4) + "nn")
+  expect stage_lines(concealed).size == 6
+    and stage_lines(concealed)[0].starts_with(" Ptinola died out")
+  expect squeezed(last_stage_line(concealed)).ends_with(" an amber shell +1 more")
+  expect squeezed(last_stage_line(visitor.press("r")))
     .ends_with(" an amber shell arose in 0 in Lampator +1 more")
 
   visitor.session.resize((80, 22))
-  expect squeezed(visitor.press("").lines()[5])
+  shorter = visitor.press("")
+  expect stage_lines(shorter).size == 5
+  expect squeezed(last_stage_line(shorter))
     .ends_with(" an oval body arose in 20 in Pimator +2 more")
 
   visitor.session.resize((80, 24))
+  expect stage_lines(visitor.press("")).size == 7
   whole = on_stage(visitor.press(""))
   expect whole.count("arose in") == 6 and whole.contains("short feelers")
   expect not whole.contains("more")
@@ -926,11 +797,14 @@ test "a short card counts the forms that it leaves out, beside the last that it 
 test "a short card takes no rows from the table or the notes" {
   var visitor = Visitor(5, (80, 23))
   screen = visitor.press(" " + "n".repeat(10) + "r" + down_arrow)
-  lines = screen.lines()
-  expect lines[1].starts_with(" Aurella lives") and lines[6].ends_with(" +1 more")
+  expect stage_lines(screen).size == 6 and stage_lines(screen)[0].starts_with(" Aurella lives")
+  expect last_stage_line(screen).ends_with(" +1 more")
+
+  lines = table_and_notes(screen)
   names = visitor.state.proposal().leaves
   expect names.size == 10
-  for at, name in names { expect lines[9 + at].cut_text("║").0.contains(name) }
-  expect lines[19].contains("False family") and lines[20].contains("Their nearest ancestor")
-  expect lines[21].contains("an azure shell") and lines[21].ends_with("generations 38 and 39")
+  for at, name in names { expect lines[at].cut_text("║").0.contains(name) }
+  [members, kin, blame] = lines[names.size..] else panic("the notes have three rows")
+  expect members.contains("False family") and kin.contains("Their nearest ancestor")
+  expect blame.contains("an azure shell") and blame.ends_with("generations 38 and 39")
 }

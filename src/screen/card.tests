@@ -1,5 +1,6 @@
 import /src/anatomy/looks { Form, Looks }
 import /src/habitat { Habitat }
+import ./reading { engraving }
 
 // Returns the lines of a card, in the room that it has at 80 by 24, or more.
 fn lines_of(species: Species, died_in: Int?, size: (Int, Int)) -> List<Text> {
@@ -7,8 +8,6 @@ fn lines_of(species: Species, died_in: Int?, size: (Int, Int)) -> List<Text> {
   draw(edit frame, species, died_in, true, :ansi256)
   frame.text().lines().map(line => "{line}")
 }
-
-fn dot_count(text: Str) -> Int { text.char_list().count(glyph => glyph is '⠁'..='⣿') }
 
 test "any card is whole, with the longest names and dates" (forms: [Form; 6], home: Habitat) {
   beetle = Looks { forms }
@@ -36,7 +35,7 @@ test "any card is whole, with the longest names and dates" (forms: [Form; 6], ho
     var alone = Frame.new(size)
     portrait.engrave(beetle, size.1 - 1, 0.0, portrait.natural_inks(beetle, :ansi256))
       .print(edit alone, 0, 0)
-    expect dot_count(lines.join("")) == dot_count(alone.text())
+    expect engraving(lines.join("")).size == engraving(alone.text()).size
   }
 }
 
@@ -85,6 +84,6 @@ test "at 80 columns or more, a card of any height gives each form or counts it" 
 
     var alone = Frame.new((80, rows))
     portrait.engrave(beetle, rows - 1, 0.0, portrait.ghost_inks).print(edit alone, 0, 0)
-    expect dot_count(frame.text()) == dot_count(alone.text())
+    expect engraving(frame.text()).size == engraving(alone.text()).size
   }
 }
