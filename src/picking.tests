@@ -2,6 +2,8 @@ import random
 import ./anatomy/looks { Trait }
 import ./app { App }
 import ./evolution { World }
+import ./screen/reading { marked, on_stage }
+import ./visitor { Visitor, down_arrow, escape, mourning_elatella, paused, up_arrow }
 
 // A plain model that reads only the chronicle, and never forgets. A species is known by its `path`,
 // which has an s or a w for each split since the founder at which its line stayed or wandered.
@@ -133,4 +135,75 @@ test "every species can be followed far back and forth, past its namesakes" {
   }
 
   check_moves(each(1, 5), 400, moves)
+}
+
+test "the arrows go round the table from either end, Esc drops the pick, and none of them pauses" {
+  var visitor = Visitor(5)
+  rows = visitor.state.proposal().leaves
+  expect marked(visitor.press("")) is none
+  for name in rows + rows { expect marked(visitor.press(down_arrow)) == name }
+  expect marked(visitor.press(escape)) is none
+  for name in (rows + rows).reversed() { expect marked(visitor.press(up_arrow)) == name }
+  expect not visitor.state.is_paused and visitor.press("").count("►") == 1
+}
+
+test "from a dead species' card, the arrows pick the table's top row or its bottom one" {
+  var visitor = mourning_elatella()
+  (key, name) = each((down_arrow, "Aurides"), (up_arrow, "Quisodes"))
+  screen = visitor.press(key)
+  expect marked(screen) == name and on_stage(screen).starts_with("{name} lives")
+}
+
+test "hiding a trait keeps the same species picked, and so does canceling a question" {
+  var visitor = paused(5)
+  _ = visitor.pick("Elatella")
+  for key in "123456".chars { expect marked(visitor.press("{key}")) == "Elatella" }
+  expect marked(visitor.press("g{escape}")) == "Elatella"
+}
+
+test "the pick goes back to its ancestors, and forward to the species that was picked" {
+  var visitor = paused(5)
+  expect marked(visitor.press("n".repeat(12) + "r" + down_arrow.repeat(5))) == "Scarola"
+  expect marked(visitor.go_to(37)) == "Mordomus"
+  var screen = visitor.go_to(27)
+  expect marked(screen) == "Silphola" and screen.contains("generation 27 of 42")
+  screen = visitor.press("g\r")
+  expect marked(screen) == "Scarola" and screen.contains("generation 42 · ")
+
+  _ = visitor.go_to(27)
+  _ = visitor.press(escape)
+  _ = visitor.pick("Silphola")
+  expect marked(visitor.go_to(42)) == "Bombator"
+}
+
+test "a dead pick goes back to its ancestors, and forward to its death and not to its sister" {
+  var visitor = paused(5)
+  expect marked(visitor.press(down_arrow.repeat(4))) == "Ptinola"
+  dead = on_stage(visitor.press("nn"))
+  expect dead.starts_with("Ptinola died out in 32 in the pond")
+
+  earlier = visitor.go_to(20)
+  expect marked(earlier) == "Pimator" and on_stage(earlier).starts_with("Pimator lives")
+  screen = visitor.press("g\r")
+  expect screen.contains("generation 32 · ") and on_stage(screen) == dead
+  expect visitor.state.proposal().leaves.has("Elatella") and marked(screen) is none
+}
+
+test "a namesake is a stranger to the pick" {
+  var visitor = paused(1)
+  visitor.step_to(204)
+  _ = visitor.press("r")
+  expect visitor.pick("Noctites").contains("born in 204 of Ptinula")
+  expect marked(visitor.go_to(202)) == "Ptinula"
+  expect visitor.pick("Noctites").contains("born in 191 of Troxana")
+  screen = visitor.go_to(204)
+  expect marked(screen) is none and screen.contains("Noctites died out in 203")
+  expect screen.contains("born in 191 of Troxana")
+  expect marked(visitor.go_to(202)) == "Noctites"
+
+  // The arrows don't start from the namesake's row either.
+  _ = visitor.go_to(204)
+  rows = visitor.state.proposal().leaves
+  (key, row) = each((down_arrow, 0), (up_arrow, rows.size - 1))
+  expect marked(visitor.press(key)) == rows[row]
 }

@@ -36,6 +36,14 @@ pub fn fooled_twice() -> Visitor {
   visitor
 }
 
+// Picks Elatella in generation 32, and steps on to its death.
+pub fn mourning_elatella() -> Visitor {
+  var visitor = paused(5)
+  expect marked(visitor.press("nn" + down_arrow.repeat(5))) == "Elatella"
+  _ = visitor.press("nnnnn")
+  visitor
+}
+
 pub fn Visitor.look(edit self) -> Frame {
   @session.render((edit provider) => with ui.View = edit provider {
     view.show(edit @state, :ansi256)
