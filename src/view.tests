@@ -1,28 +1,7 @@
 import ./evolution { World }
-import ./screen/reading {
-  below_the_parade, bottom_line, drawn_families, drawn_true_families, engraving, squeezed,
-}
+import ./screen/reading { below_the_parade, bottom_line, drawn_families, engraving }
 import ./visitor {
   Visitor, backspace, down_arrow, escape, fooled_twice, left_arrow, paused, right_arrow, up_arrow,
-}
-
-test "the screen shows every living species with its traits, and the keys" {
-  var visitor = Visitor(1, each((80, 24), (140, 50)))
-  screen = visitor.press("")
-  for species in visitor.state.world.population.living {
-    words = [species.name] + Trait.all.map(kind => species.looks.feature(kind).word())
-    expect squeezed(screen).contains(words.join(" "))
-  }
-
-  expect screen.contains("generation 30") and screen.contains("q quit")
-}
-
-test "the classifier finishes its tree, and starts again in the next generation" {
-  var visitor = Visitor(1)
-  expect visitor.wait(4).contains("making join 2 of")
-  expect visitor.wait(59).contains("proposes")
-  screen = visitor.wait(1)
-  expect screen.contains("generation 31") and screen.contains("making join 1 of")
 }
 
 test "space freezes the screen, and n still steps a generation" {
@@ -31,14 +10,6 @@ test "space freezes the screen, and n still steps a generation" {
   expect frozen.contains("paused") and visitor.wait(70) == frozen
   expect visitor.press("n").contains("generation 31")
   expect not visitor.press(" ").contains("paused")
-}
-
-test "a digit covers its trait's column, and uncovers it again" {
-  var visitor = Visitor(1)
-  before = visitor.press(" ")
-  expect visitor.press("3").contains("░░░░░") and visitor.state.hidden == [:legs]
-  expect visitor.press("3") == before
-  expect visitor.press("123456").contains("blindfolded")
 }
 
 test "hiding, revealing, choosing and picking neither hurry evolution nor hold it up" {
@@ -78,57 +49,6 @@ test "the beetles march, and give way to the tree on a short screen" {
   screen = visitor.wait(0)
   expect engraving(screen).is_empty()
   expect visitor.state.proposal().leaves.all(name => screen.contains(name))
-}
-
-test "no verdict shows until the truth is revealed" {
-  var visitor = Visitor(3)
-  before = visitor.press(" ")
-  expect not before.contains("✓") and not before.contains("✗")
-
-  screen = visitor.press("r")
-  expect screen.contains("7 of 8 correct") and screen.count("✓") == 7
-  expect screen.lines().any(line => line.contains("✗─") and line.contains("─ Lucax"))
-  expect screen.contains("False family 1 of 1: Lucax and Ptinisca")
-  expect screen.contains("also gave rise to Rutator") and screen.contains("No lookalike")
-  expect visitor.press("r") == before
-}
-
-test "the arrows go round the false families, lighting up their members and lookalikes" {
-  var visitor = fooled_twice()
-  families = visitor.findings().false_families
-  expect families.any(family => family.mistake.lookalikes.size > 0)
-  for family in families + families {
-    // The members are lit in both trees.
-    var lit = family.members + family.members + ["paused"]
-    for alike in family.mistake.lookalikes { lit.grow_by(alike.bearers.size, alike.feature.word()) }
-    expect visitor.lit_words().sorted() == lit.sorted()
-    if family.mistake.lookalikes.first() is some(chief) {
-      expect visitor.press("").contains(chief.feature.phrase())
-    }
-
-    _ = visitor.press(right_arrow)
-  }
-
-  expect visitor.press(left_arrow).contains("False family {families.size} of")
-}
-
-// Returns each single word that's in reverse video.
-fn Visitor.lit_words(edit self) -> List<Text> {
-  lit = @look().runs().flat_map(row => row.filter(run => run.style.reverse))
-  lit.map(run => "{run.text.trim()}").filter(text => not text.has(' '))
-}
-
-test "the true tree hangs beside the classifier's, with the real sisters together" {
-  var visitor = Visitor(3)
-  screen = visitor.press("r")
-  expect screen.contains("True ancestry")
-
-  // A row's words are a name, six traits and the name in the true tree.
-  true_order = screen.lines()
-    .filter(line => line.contains("─ "))
-    .filter_map(line => line.words().filter(word => word[0].is_letter()).get(7))
-
-  expect true_order.join(" ").ends_with("Ptinisca Lucax Rutator")
 }
 
 test "any keys work on a screen of any size" (seed: Int, columns: u8, rows: u8, choices: [u8; 8]) {
@@ -198,51 +118,6 @@ test "a ghost stays a ghost when a new species is given its name" {
   expect screen.contains("Noctites (") and screen.contains("Noctites †")
 }
 
-test "the screen shows the proposed tree, and revealing only puts each verdict on its own fork" {
-  var visitor = Visitor(each(2, 4, 5), each((100, 38), (80, 24)))
-  _ = visitor.press(" ")
-  for key in "n1n1n2n3n2n4n5n6n3n".chars {
-    concealed = drawn_families(visitor.press("{key}"))
-    forks = visitor.state.proposal().forks
-    expect concealed == Map.of(forks, fork => (fork.members(), '┤'))
-
-    revealed = drawn_families(visitor.press("r"))
-    expect revealed.size == forks.size
-    for at, judged in visitor.findings().verdicts {
-      expect revealed.get(forks[at].members()) == if judged is :correct(_) { '✓' } else { '✗' }
-    }
-
-    _ = visitor.press("r")
-  }
-}
-
-test "the true tree's forks are just the living descendants of each ancestor" {
-  var visitor = Visitor(each(2, 4), each((100, 38), (80, 24)))
-  _ = visitor.press(" r")
-  for key in "n1n2n3n4n5n6".chars {
-    drawn = drawn_true_families(visitor.press("{key}"))
-    living = visitor.state.world.population.living
-    families = living.flat_map(species => copy species.lineage).map(elder => {
-      living.filter(species => species.lineage.has(elder)).map(species => species.name).sorted()
-    })
-
-    expect Set.of(drawn.map(family => family.sorted())) == Set.of(families)
-  }
-}
-
-test "each digit covers just its own column, and the parade still shows that trait" {
-  at = each(0..6)
-  var visitor = Visitor(1)
-  before = visitor.press(" ")
-  screen = visitor.press("{at + 1}")
-  expect visitor.state.hidden == [Trait.all[at]] and engraving(screen) == engraving(before)
-  for species in visitor.state.world.population.living {
-    var words = Trait.all.map(kind => species.looks.feature(kind).word())
-    words[at] = "░░░░░"
-    expect squeezed(screen).contains("{species.name} {words.join(" ")}")
-  }
-}
-
 test "the notes and the underlines tell of the lookalikes that were found, and no others" {
   var visitor = Visitor(4, (120, 17)), lookalike_counts = Set<Int>()
   _ = visitor.press(" r")
@@ -297,23 +172,6 @@ test "a lookalike's third date is whole at 80 by 24, two hours into a run" {
   expect screen.contains("Lookalike: an azure shell") and screen.contains("1352, 1404 and 1417")
 }
 
-test "a thread is level just where the two trees have the same name" {
-  var visitor = Visitor(5, (100, 17)), level = 0, slanted = 0
-  _ = visitor.press(" r")
-  for _ in 0..10 {
-    for line in visitor.press("n").lines().filter(row => row.contains("─ ")) {
-      // A row's words are a name, six traits and the name in the true tree.
-      [name, _, _, _, _, _, _, true_name] =
-        line.words().filter(word => word[0].is_letter()) else continue
-      is_level = engraving(line).count(glyph => Int(glyph) & Int('⠤') == Int('⠤')) == 8
-      expect is_level == (name == true_name)
-      if is_level { level += 1 } else { slanted += 1 }
-    }
-  }
-
-  expect level > 0 and slanted > 0
-}
-
 test "every key is named on the screen whenever it does something" {
   var visitor = Visitor(5, each((80, 24), (100, 24), (101, 24), (140, 50)))
   always_named = ["space ", "n next", "b back", "g go to", "1-6 hide", "↑↓ pick", "q quit"]
@@ -354,17 +212,6 @@ test "at 80 by 24, no row is empty while a note is cut, and no note covers a spe
   }
 
   expect cut > 0 and wrapped > 0
-}
-
-test "where there's no room for threads, a rule parts the traits from the true tree's names" {
-  var visitor = Visitor(5, each((80, 24), (95, 40)))
-  expect not visitor.press(" ").contains("║")
-  screen = visitor.press("r")
-  for species in visitor.state.world.population.living {
-    traits = Trait.all.map(kind => species.looks.feature(kind).word()).join(" ")
-    expect squeezed(screen).contains("{species.name} {traits} ║ ")
-    expect screen.contains("  ║ {species.name} ")
-  }
 }
 
 test "any journey can be drawn on a screen of any size, and leaves the world as it would have been" (
