@@ -1,6 +1,8 @@
 import /src/app { App }
 import /src/classifier/tree { Fork, Tree }
 import /src/samples { cousins }
+import /src/visitor { Visitor, fooled_twice }
+import ./reading { engraving }
 
 // Returns the words under the beetles, from left to right.
 fn label_words(frame: Frame) -> List<Text> {
@@ -18,6 +20,17 @@ fn due_label(marcher: Marcher, generation: Int, findings: Report) -> Text {
   }
 
   if marcher.species.born_in >= generation - 1 { "{name} new!" } else { name }
+}
+
+test "the beetles march, and give way to the tree on a short screen" {
+  var visitor = Visitor(1)
+  before = engraving(visitor.wait(0))
+  expect before.size > 100 and engraving(visitor.wait(2)) != before
+
+  visitor.session.resize((80, 17))
+  screen = visitor.wait(0)
+  expect engraving(screen).is_empty()
+  expect visitor.state.proposal().leaves.all(name => screen.contains(name))
 }
 
 test "each beetle has its own label, whole and apart, in a parade of any size" (
@@ -41,6 +54,28 @@ test "each beetle has its own label, whole and apart, in a parade of any size" (
     expect " {due} ".contains(" {words[1..words.size - 1].join(" ")} ")
     expect words.count(word => word[0] is 'A'..='Z') >= frame.columns / (4 * rows) - 1
   }
+}
+
+test "two long labels side by side are both whole in the smallest parade" {
+  var visitor = Visitor(5, (80, 22))
+  screen = visitor.press(" rn")
+  expect screen.contains("Bombator ✗ spade ") and screen.contains(" Silphula ✗ spade")
+}
+
+test "the first false family has a lookalike, and its members wear it in the parade" {
+  var visitor = fooled_twice()
+  visitor.session.resize((600, 24))
+  chief = visitor.findings().false_families[0].mistake.lookalikes[0]
+  screen = visitor.press("")
+  expect chief.bearers.all(name => screen.contains("{name} ✗ {chief.feature.word()}"))
+}
+
+test "a ghost stays a ghost when a new species is given its name" {
+  var visitor = Visitor(1, (600, 24))
+  visitor.step_to(203)
+  expect visitor.press(" ").contains("203 Noctites dies out")
+  screen = visitor.press("n")
+  expect screen.contains("Noctites (") and screen.contains("Noctites †")
 }
 
 test "a ghost isn't accused along with a living beetle of the same name" {
