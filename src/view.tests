@@ -1,5 +1,27 @@
+// The screen as a whole. Each part's own tests are beside it in screen/.
 import ./evolution { World }
-import ./visitor { Visitor, backspace, down_arrow, escape, left_arrow, right_arrow, up_arrow }
+import ./visitor { Visitor, down_arrow, escape, left_arrow, right_arrow, up_arrow }
+
+// A plain model of the generation that some keys lead to, while the record still starts at 0.
+data Journey { shown: Int = 30, furthest: Int = 30, typed: Text? = none }
+
+fn Journey.press(edit self, key: Char) {
+  match (@typed, key) {
+    (none, 'n') => @shown += 1
+    (none, 'b') if @shown > 0 => @shown -= 1
+    (none, 'g') => @typed = ""
+    (some(digits), '0'..='9') => @typed = "{digits}{key}"
+    (some(_), '\x1b') => @typed = none
+    (some(digits), '\r') => {
+      wanted = if digits.is_empty() { some(@furthest) } else { digits.to_int() }
+      if wanted is some(generation) and generation <= @furthest { @shown = generation }
+      @typed = none
+    }
+    else => {}
+  }
+
+  @furthest = max(@furthest, @shown)
+}
 
 test "space freezes the screen, and n still steps a generation" {
   var visitor = Visitor(1)
@@ -37,18 +59,6 @@ test "hiding, revealing, choosing and picking neither hurry evolution nor hold i
   expect visitor.state.world.generation == 31
 }
 
-test "any keys work on a screen of any size" (seed: Int, columns: u8, rows: u8, choices: [u8; 8]) {
-  keys = [" ", "n", "r", "1", "2", "3", "4", "5", "6", left_arrow, right_arrow]
-  var visitor = Visitor(seed, (columns, rows / 4)), expected = App(seed)
-  for choice in choices {
-    key = keys[choice % keys.size]
-    _ = visitor.press(key)
-    if key == "n" { expected.step() }
-  }
-
-  expect visitor.state.world.population.living == expected.world.population.living
-}
-
 test "every key is named on the screen whenever it does something" {
   var visitor = Visitor(5, each((80, 24), (100, 24), (101, 24), (140, 50)))
   always_named = ["space ", "n next", "b back", "g go to", "1-6 hide", "↑↓ pick", "q quit"]
@@ -64,16 +74,29 @@ test "every key is named on the screen whenever it does something" {
   expect visitor.press("1").contains("backspace erase  enter go  esc cancel")
 }
 
-test "any journey can be drawn on a screen of any size, and leaves the world as it would have been" (
+test "any keys work on screens of any size, and lead to the world of the generation that's due" (
   seed: Int,
-  columns: u8,
-  rows: u8,
-  choices: [u8; 12],
+  steps: [(u8, u8, u8); 20],
 ) {
-  keys = ["n", "b", "r", "3", "g", "g0\r", "g2\r", "g\r", "\r", escape, up_arrow, down_arrow]
-  var visitor = Visitor(seed, (columns, rows / 4)), left_alone = World.founded(seed)
-  for choice in choices { _ = visitor.press(keys[choice % keys.size]) }
-  for _ in 0..visitor.state.world.generation { left_alone = left_alone.next() }
+  arrows = [up_arrow, down_arrow, left_arrow, right_arrow]
+  settings = [" ", "r", "1", "2", "3", "4", "5", "6"]
+  travel = ["n", "n", "b", "g", "g0\r", "g2\r", "g\r", "\r", escape]
+  keys = arrows[..] + settings + travel
+
+  var visitor = Visitor(seed), journey = Journey {}
+  for (choice, columns, rows) in steps {
+    chosen = keys[choice % keys.size]
+    visitor.session.resize((columns, rows / 4))
+    _ = visitor.press(chosen)
+    if not arrows.has(chosen) {
+      for key in chosen.chars { journey.press(key) }
+    }
+
+    expect visitor.state.world.generation == journey.shown
+  }
+
+  var left_alone = World.founded(seed)
+  for _ in 0..journey.shown { left_alone = left_alone.next() }
   expect visitor.state.world.population.living == left_alone.population.living
   expect visitor.state.world.chronicle == left_alone.chronicle
 }
