@@ -1,0 +1,11 @@
+// A fake terminal, for the tests that run the real main.
+import sockets { FakeSignals }
+import system { FakeEnv, FakeLog, FakeStdin, FakeStdout }
+import unix { FakeTerminal }
+
+with Env = FakeEnv.new(),
+  Log = FakeLog.new(),
+  Signals = FakeSignals.new(),
+  Stdin = FakeStdin { input: [], stays_open: true },
+  Stdout, Console = FakeStdout.new(),
+  Terminal = FakeTerminal.new()
