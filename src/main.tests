@@ -30,21 +30,48 @@ pub fn any_visit(extra_columns: u8, extra_rows: u8, choices: [u8]) -> Text {
   choices.map(choice => copy keys[choice % keys.size]).join("")
 }
 
-test "q quits, and the terminal is put back" {
-  // If the q were lost, the program would rightly keep running.
-  run_as_written()
-  Stdin.after(1s, "n")
-  Stdin.after(2s, "q")
-  expect main() == 0 and Terminal.mode is :normal
-  expect Stdout.out.contains("BEETLE CABINET")
+// Types these keys and then ends the program, in each way that keys can, with this delay before
+// both. Returns the seed that's left on the terminal, which has to be that of the world shown.
+fn seed_left_after(keys: Str, delay: Duration) -> Int {
+  run_as_written()  // If the last key were lost, the program would rightly keep running.
+  (last_keys, exit_code) = each(("q", 0), ("\x03", 130), ("g1\x03", 130))
+  Stdin.after(delay, keys)
+  Stdin.after(2 * delay, last_keys)
+  expect Int(main()) == exit_code and Terminal.mode is :normal
+
+  (drawn, left) = Stdout.out.cut_bytes(leave_screen)
+  seed = left?.strip_prefix("seed ")?.strip_suffix("\n")?.to_int() else panic("it leaves no seed")
+  expect Stdout.out.ends_with("{leave_screen}seed {seed}\n") and drawn.contains("BEETLE CABINET")
+  expect App(seed).world.population.living.all(species => drawn.contains(species.name))
+  seed
 }
 
-test "Ctrl-C isn't a success, but it leaves the seed, even while g asks" {
-  run_as_written()
-  Env.arguments = ["--seed", "5"]
-  Stdin.after(1s, each(" \x03", " g1\x03"))
-  expect main() == 130 and Terminal.mode is :normal
-  expect Stdout.out.ends_with("{leave_screen}seed 5\n")
+// Starting.
+
+test "--seed chooses the world, and the last line gives it back" {
+  seed = each(5, 7)
+  Env.arguments = ["--seed", "{seed}"]
+  expect seed_left_after(each(" ", "n"), 1s) == seed
+}
+
+test "it says so if there's no terminal" {
+  Terminal.attached = false
+  expect main() == 1 and Log.lines.any(line => line.contains("can't use the terminal"))
+}
+
+test "a seed that isn't a number is refused" {
+  Env.arguments = ["--seed", "beetle"]
+  expect main() == 2
+}
+
+// Ending.
+
+test "however the keys end it, and on whatever screen, the last line brings the same world back" (
+  extra_columns: u8,
+  extra_rows: u8,
+  choices: [u8; 4],
+) {
+  _ = seed_left_after(any_visit(extra_columns, extra_rows, choices), 50ms)
 }
 
 test "Ctrl-C acts while g is asking, and q doesn't" {
@@ -66,47 +93,4 @@ test "the terminal is put back after SIGTERM" {
   Signals.after(1s, :term)
   _ = main()
   expect Terminal.mode is :normal and Signals.exit_signal == :term
-}
-
-test "it says so if there's no terminal" {
-  Terminal.attached = false
-  expect main() == 1 and Log.lines.any(line => line.contains("can't use the terminal"))
-}
-
-test "--seed chooses the world" {
-  run_as_written()
-  Env.arguments = ["--seed", "7"]
-  Stdin.after(1s, "q")
-  expect main() == 0
-  expect App(7).world.population.living.all(species => Stdout.out.contains(species.name))
-  expect Stdout.out.ends_with("seed 7\n")
-}
-
-test "the seed that's left on the terminal is that of the world that was shown" {
-  run_as_written()
-  Stdin.after(1s, "q")
-  expect main() == 0
-  seed = Stdout.out.utf8_lossy().cut_text("seed ").1?.trim().to_int() else panic("it leaves a seed")
-  expect App(seed).world.population.living.all(species => Stdout.out.contains(species.name))
-}
-
-test "a seed that isn't a number is refused" {
-  Env.arguments = ["--seed", "beetle"]
-  expect main() == 2
-}
-
-test "however the keys end it, and on whatever screen, the last line brings the same world back" (
-  extra_columns: u8,
-  extra_rows: u8,
-  choices: [u8; 4],
-) {
-  run_as_written()
-  (last_keys, exit_code) = each(("q", 0), ("\x03", 130), ("g1\x03", 130))
-  Stdin.after(10ms, any_visit(extra_columns, extra_rows, choices))
-  Stdin.after(100ms, last_keys)
-  expect Int(main()) == exit_code and Terminal.mode is :normal
-
-  (drawn, left) = Stdout.out.cut_bytes(leave_screen)
-  seed = left?.strip_prefix("seed ")?.strip_suffix("\n")?.to_int() else panic("it leaves no seed")
-  expect App(seed).world.population.living.all(species => drawn.contains(species.name))
 }
