@@ -111,6 +111,20 @@ test "g refuses what's outside the record, and marching goes on from its start" 
   expect visitor.wait(1).contains("generation 101 of 1100")
 }
 
+test "a refusal says where the record starts, before it's full and after" {
+  var visitor = paused(5)
+  _ = visitor.go_to(0)
+  expect bottom_line(visitor.press("b"))
+    == " The record starts here, with the founder. Nothing came before."
+
+  visitor.step_to(1030)
+  _ = visitor.go_to(30)
+  screen = visitor.press("b")
+  expect screen.contains("generation 30 of 1030")
+  expect bottom_line(screen) == " The record starts here, 1,000 generations before the furthest."
+  expect bottom_line(visitor.go_to(29)) == " That's outside the record, which runs from 30 to 1030."
+}
+
 test "a generation that's travelled to has its full time, and staying put changes nothing" {
   var visitor = Visitor(5)
   _ = visitor.wait(10)

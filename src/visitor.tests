@@ -1,4 +1,5 @@
 // Someone sitting at the toy, with no real terminal, for the tests that press keys.
+import colors { ColorSupport }
 import extra/term_ui as ui
 import extra/tui { Frame }
 import ./app { App }
@@ -14,16 +15,16 @@ pub const left_arrow = "\x1b[D"
 pub const escape = "\x1b"
 pub const backspace = "\x7f"
 
-pub data Visitor { state: App, session: ui.Session }
+pub data Visitor { state: App, session: ui.Session, support: ColorSupport = :ansi256 }
 
 // The parade is marching, in generation 30.
 pub fn Visitor.new(seed: Int, size: (Int, Int) = (80, 24)) -> Visitor {
   Visitor { state: App(seed), session: ui.Session.new(size) }
 }
 
-// Returns a visitor who has paused the parade in generation 30, at 80 by 24.
-pub fn paused(seed: Int) -> Visitor {
-  var visitor = Visitor(seed)
+// Returns a visitor who has paused the parade in generation 30.
+pub fn paused(seed: Int, size: (Int, Int) = (80, 24)) -> Visitor {
+  var visitor = Visitor(seed, size)
   _ = visitor.press(" ")
   visitor
 }
@@ -46,7 +47,7 @@ pub fn mourning_elatella() -> Visitor {
 
 pub fn Visitor.look(edit self) -> Frame {
   @session.render((edit provider) => with ui.View = edit provider {
-    view.show(edit @state, :ansi256)
+    view.show(edit @state, @support)
   })
 }
 

@@ -1,10 +1,25 @@
-import /src/visitor { Visitor, fooled_twice, left_arrow, right_arrow }
-import ./reading { drawn_families, drawn_true_families, engraving, squeezed }
+import extra/tui { Run }
+import /src/visitor { Visitor, fooled_twice, left_arrow, paused, right_arrow }
+import ./reading {
+  cabinet_top, drawn_families, drawn_true_families, engraving, squeezed, table_and_notes,
+}
 
 // Returns each single word that's in reverse video.
 fn Visitor.lit_words(edit self) -> List<Text> {
   lit = @look().runs().flat_map(row => row.filter(run => run.style.reverse))
   lit.map(run => "{run.text.trim()}").filter(text => not text.has(' '))
+}
+
+// Returns the row in which the classifier's tree has this species.
+fn Visitor.table_row(edit self, name: Str) -> List<Run> {
+  screen = @look()
+  place = @state.proposal().leaves.find_where(leaf => leaf == name) else panic("it's alive")
+  screen.runs()[cabinet_top(screen.text()) + heading_rows + place]
+}
+
+// Returns whether a thread runs straight across this line's gutter.
+fn is_level(line: Str) -> Bool {
+  engraving(line).count(glyph => Int(glyph) & Int('⠤') == Int('⠤')) == 8
 }
 
 // The table, and the classifier at work.
@@ -18,6 +33,12 @@ test "the screen shows every living species with its traits, and the keys" {
   }
 
   expect screen.contains("generation 30") and screen.contains("q quit")
+}
+
+test "the traits' columns are wider from 120 columns" {
+  (columns, width) = each((119, 6), (120, 8))
+  var visitor = paused(5, (columns, 24))
+  expect visitor.press("").contains("horns".pad_end(width) + "spots")
 }
 
 test "the classifier finishes its tree, and starts again in the next generation" {
@@ -138,9 +159,8 @@ test "a thread is level just where the two trees have the same name" {
       // A row's words are a name, six traits and the name in the true tree.
       [name, _, _, _, _, _, _, true_name] =
         line.words().filter(word => word[0].is_letter()) else continue
-      is_level = engraving(line).count(glyph => Int(glyph) & Int('⠤') == Int('⠤')) == 8
-      expect is_level == (name == true_name)
-      if is_level { level += 1 } else { slanted += 1 }
+      expect is_level(line) == (name == true_name)
+      if is_level(line) { level += 1 } else { slanted += 1 }
     }
   }
 
@@ -156,4 +176,30 @@ test "where there's no room for threads, a rule parts the traits from the true t
     expect squeezed(screen).contains("{species.name} {traits} ║ ")
     expect screen.contains("  ║ {species.name} ")
   }
+}
+
+test "a level thread is faint, and one that slants has its beetle's color, from 96 columns" {
+  var visitor = paused(5, (96, 24))
+  visitor.support = :ansi16
+  _ = visitor.press("n".repeat(12) + "r")
+  threads = [
+    ("Aurella", Style { dim: true }),
+    ("Umbrurus", Style { dim: true }),
+    ("Silphula", Style { dim: true }),
+    ("Bombator", Style { color: :blue }),
+    ("Scarola", Style { color: :blue }),
+    ("Iridites", Style { color: :magenta }),
+    ("Carabaria", Style { color: :red }),
+    ("Dynyx", Style { color: :red }),
+  ]
+
+  for (name, style) in threads {
+    row = visitor.table_row(name)
+    expect row.first_where(run => not engraving(run.text).is_empty())?.style == style
+    expect is_level(row.map(run => run.text).join("")) == style.dim
+  }
+
+  visitor.session.resize((95, 24))
+  lines = table_and_notes(visitor.press(""))
+  expect engraving(lines.join("")).is_empty() and lines[..8].all(line => line.contains("║"))
 }

@@ -244,6 +244,14 @@ test "a short card counts the forms that it leaves out, beside the last that it 
   expect not visitor.press("").contains("Ptinola died out")
 }
 
+test "on a narrow screen, the count is cut off with the rest, and covers nothing" {
+  var visitor = paused(5, (60, 23))
+  concealed = visitor.press(down_arrow.repeat(4) + "nn")
+  expect on_stage(concealed).starts_with("Ptinola ")
+  expect last_stage_line(concealed).ends_with("an amber shell  +1 more")
+  expect last_stage_line(visitor.press("r")).ends_with("arose in 0 in Lampa")
+}
+
 test "a short card takes no rows from the table or the notes" {
   var visitor = Visitor(5, (80, 23))
   screen = visitor.press(" " + "n".repeat(10) + "r" + down_arrow)

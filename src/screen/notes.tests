@@ -66,7 +66,15 @@ fn appearances(seed: Int, furthest: Int) -> List<(Feature, Int)> {
   found
 }
 
-// What the notes say of a false family.
+// What the notes say of the families.
+
+test "the notes say so when every family is true, and when there are none" {
+  var visitor = paused(5)
+  expect visitor.press("rg5\r").contains("5 of 5 correct")
+  text = "✓ Every family is true. The classifier hasn't been fooled, for now."
+  expect visitor.look().runs().any(row => row.has(Run { text, style: tui.Style { color: :green } }))
+  expect visitor.go_to(0).contains("There are no families yet: the founder is the only species.")
+}
 
 test "the notes and the underlines tell of the lookalikes that were found, and no others" {
   var visitor = Visitor(4, (120, 17)), lookalike_counts = Set<Int>()

@@ -4,7 +4,7 @@ import colors
 import sha256
 import extra/tui { Color, Frame, Run }
 import /src/main { any_visit, screen_after }
-import /src/visitor { down_arrow }
+import /src/visitor { down_arrow, paused }
 import ./reading { cabinet_top, engraving, stage_runs }
 
 with main
@@ -79,6 +79,22 @@ table due_color(among_256: Color) -> Color? {
 test "lookalikes have the contrast that WCAG asks of text, on white and on black" {
   light = luminance(each(lookalike, accused_lookalike))
   expect 1.05 / (light + 0.05) >= 4.5 and (light + 0.05) / 0.05 >= 4.5
+}
+
+test "a hidden trait's heading is struck, and an accused name and the cursor are reversed" {
+  var visitor = paused(5)
+  _ = visitor.press("nnr2")
+  screen = visitor.look()
+  runs = screen.runs()[cabinet_top(screen.text())..].flat_map(row => copy row)
+  expect runs.has(Run { text: "spots", style: Style { dim: true, strike: true } })
+  expect runs.has(Run { text: "horns", style: Style { color: :numbered(137), bold: true } })
+  expect runs.filter(run => run.text == "Aurides").map(run => run.style)
+    == List.filled(2, Style { color: :red, bold: true, reverse: true })
+
+  _ = visitor.press("g")
+  question = visitor.look().runs().last() else panic("it has rows")
+  expect question.filter(run => run.style.reverse)
+    == [Run { text: " ", style: Style { reverse: true } }]
 }
 
 test "on any terminal, only a judged tree's branches have a verdict's color, and no heading does" (
