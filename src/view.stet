@@ -1,7 +1,6 @@
 // How the screen is divided, and what each key does.
 import colors { ColorSupport }
 import extra/term_ui as ui
-import extra/tui { Style }
 import ./anatomy/looks { Trait }
 import ./app { App }
 import ./evolution { max_species }
@@ -9,7 +8,7 @@ import ./screen/cabinet
 import ./screen/card
 import ./screen/footer
 import ./screen/notes
-import ./screen/palette
+import ./screen/palette { Palette }
 import ./screen/procession
 
 pub const tick_time = 80ms
@@ -55,9 +54,11 @@ pub fn show(edit state: App, support: ColorSupport) {
   if state.refusal is not none { dismiss_at_any_key(edit state) }
   if state.typed is none { handle_keys(edit state) } else { handle_question(edit state) }
 
-  title_line(state, support)
-  ui.with_size((columns, rows) => exhibits(state, columns, rows, support))
-  ui.with_size(height: :fixed(1), (columns, _) => footer.show(state, columns, support))
+  with Palette = palette.Colors { support } {
+    title_line(state)
+    ui.with_size((columns, rows) => exhibits(state, columns, rows))
+    ui.with_size(height: :fixed(1), (columns, _) => footer.show(state, columns))
+  }
 }
 
 // The key still does its job, in another pass. That's too slow to ask of every key.
@@ -100,10 +101,10 @@ fn handle_question(edit state: App) {
   })
 }
 
-fn title_line(state: App, support: ColorSupport) {
+fn title_line(state: App) {
   ui.row(gap: 1, padding: (1, 0), () => {
-    ui.label("THE ENDLESS BEETLE CABINET", style: palette.heading(support))
-    if state.is_paused { ui.label(" paused ", style: Style { reverse: true }) }
+    ui.label("THE ENDLESS BEETLE CABINET", style: Palette.style(:heading))
+    if state.is_paused { ui.label(" paused ", style: Palette.style(:paused_badge)) }
     (shown, furthest) = (state.world.generation, state.record.furthest())
     date = if shown < furthest { "{shown} of {furthest}" } else { "{shown}" }
     census = "generation {date} · {state.world.population.living.size} species"
@@ -112,16 +113,14 @@ fn title_line(state: App, support: ColorSupport) {
 }
 
 // The cabinet and the notes get their rows first, and the parade grows with what's left.
-fn exhibits(state: App, columns: Size, rows: Size, support: ColorSupport) {
+fn exhibits(state: App, columns: Size, rows: Size) {
   pitch = if rows >= roomy_rows { 2 } else { 1 }
   free = rows - cabinet.height(pitch)
   parade_rows = min(min(free - min_note_rows, free * 7 / 10), max(columns / 12, 7))
   if parade_rows >= min_parade_rows {
     ui.canvas(height: :fixed(parade_rows), (edit frame) => match state.picked() {
-      some(species) =>
-        card.draw(edit frame, species, state.pick?.died_in(), state.is_revealed, support)
-      none =>
-        procession.draw(edit frame, state.parade, state.world.generation, state.findings(), support)
+      some(species) => card.draw(edit frame, species, state.pick?.died_in(), state.is_revealed)
+      none => procession.draw(edit frame, state.parade, state.world.generation, state.findings())
     })
   }
 
@@ -136,7 +135,7 @@ fn exhibits(state: App, columns: Size, rows: Size, support: ColorSupport) {
   borrowed = (inquest.size - note_rows).clamp(0, spare_rows)
   ui.canvas(
     height: :fixed(cabinet.height(pitch) - borrowed),
-    (edit frame) => cabinet.draw(edit frame, state, pitch, support),
+    (edit frame) => cabinet.draw(edit frame, state, pitch),
   )
   ui.column(padding: (1, 0), () => {
     for line in inquest { ui.styled_text(line, wraps: false) }

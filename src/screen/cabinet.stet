@@ -1,5 +1,4 @@
 // The cabinet: the classifier's tree, with a row of traits for each living species.
-import colors { ColorSupport }
 import extra/tui { Frame, Style }
 import /src/anatomy/looks { Trait, trait_count }
 import /src/ancestry { Species }
@@ -11,7 +10,7 @@ import /src/pedigree
 import /src/report { Report }
 import ./branches { Pen }
 import ./footer
-import ./palette
+import ./palette { Palette, Role }
 import ./plate { Plate, dots_across, dots_down }
 
 const heading_rows = 2
@@ -49,15 +48,15 @@ fn Layout.trait_column(self, at: Size) -> Size {
 fn Layout.after_traits(self) -> Size { @trait_column(trait_count) }
 fn Layout.row(self, leaf: Size) -> Size { heading_rows + leaf * @pitch }
 
-pub fn draw(edit frame: Frame, state: App, pitch: Size, support: ColorSupport) {
+pub fn draw(edit frame: Frame, state: App, pitch: Size) {
   layout = Layout(frame.columns, pitch, state.is_revealed)
   proposal = state.proposal()
   findings = state.findings()
-  draw_headings(edit frame, state.hidden, activity(state, proposal, findings), layout, support)
+  draw_headings(edit frame, state.hidden, activity(state, proposal, findings), layout)
 
   pens = List.filled_by(proposal.forks.size, at => match findings {
     some(found) => verdict_pen(at, found)
-    none => working_pen(at, state.join_in_hand(), support)
+    none => working_pen(at, state.join_in_hand())
   })
 
   frame.put_frame(
@@ -72,9 +71,9 @@ pub fn draw(edit frame: Frame, state: App, pitch: Size, support: ColorSupport) {
   })
 
   for at, species in listed {
-    draw_species(edit frame, species, state.hidden, findings, layout, layout.row(at), support)
+    draw_species(edit frame, species, state.hidden, findings, layout, layout.row(at))
     if state.pick?.living_name() == species.name {
-      frame.put(layout.name_column() - 1, layout.row(at), "►", palette.marker)
+      frame.put(layout.name_column() - 1, layout.row(at), "►", Palette.style(:pick_marker))
     }
   }
 
@@ -85,7 +84,6 @@ pub fn draw(edit frame: Frame, state: App, pitch: Size, support: ColorSupport) {
       listed,
       findings,
       layout,
-      support,
     )
   } else {
     draw_homes(edit frame, listed, layout)
@@ -94,9 +92,9 @@ pub fn draw(edit frame: Frame, state: App, pitch: Size, support: ColorSupport) {
 
 fn draw_homes(edit frame: Frame, listed: [Species], layout: Layout) {
   column = layout.after_traits() + 3
-  frame.put(column, 1, "home", palette.faint)
+  frame.put(column, 1, "home", Palette.style(:faint))
   for at, species in listed {
-    frame.put(column, layout.row(at), species.home.name, palette.faint)
+    frame.put(column, layout.row(at), species.home.name, Palette.style(:faint))
   }
 }
 
@@ -107,15 +105,14 @@ fn draw_truth(
   listed: [Species],
   findings: Report?,
   layout: Layout,
-  support: ColorSupport,
 ) {
   name_column = layout.after_traits() + layout.gutter
   tree_column = name_column + names.max_length + 1
   title = " True ancestry "
-  frame.put(tree_column + layout.tree_width + 1 - title.size, 0, title, palette.heading(support))
-  arrows = footer.hints([("←→", "false families")], support)
+  frame.put(tree_column + layout.tree_width + 1 - title.size, 0, title, Palette.style(:heading))
+  arrows = footer.hints([("←→", "false families")])
   frame.put_row(tree_column + layout.tree_width + 1 - tui.row_width(arrows), 1, arrows)
-  pens = List.filled(truth.forks.size, Pen { style: palette.brass(support) })
+  pens = List.filled(truth.forks.size, Pen { style: Palette.style(:brass) })
   frame.put_frame(
     tree_column,
     heading_rows,
@@ -125,57 +122,46 @@ fn draw_truth(
   var threads = Plate(wide_gutter - 1, frame.rows)
   for at, species in listed {
     place = truth.leaves.find(species.name) else panic("both trees have the same leaves")
-    frame.put(name_column, layout.row(place), species.name, name_style(species, findings, support))
+    frame.put(name_column, layout.row(place), species.name, name_style(species, findings))
     from = (0.0, F64(layout.row(at) * dots_down + 2))
     to = (F64(threads.columns * dots_across - 1), F64(layout.row(place) * dots_down + 2))
-    threads.line(
-      from,
-      to,
-      if at == place { palette.faint } else { palette.of_shell(species.looks.shell(), support) },
-    )
+    style = Palette.style(if at == place { :faint } else { :beetle(species.looks.shell()) })
+    threads.line(from, to, style)
   }
 
   if layout.gutter == wide_gutter { return threads.print(edit frame, layout.after_traits(), 0) }
   for row in layout.row(0)..=layout.row(listed.size - 1) {
-    frame.put(layout.after_traits() + 1, row, "║", palette.brass(support))
+    frame.put(layout.after_traits() + 1, row, "║", Palette.style(:brass))
   }
 }
 
 // The classifier inks its tree in one join at a time.
-fn working_pen(fork: Size, in_hand: Size?, support: ColorSupport) -> Pen {
+fn working_pen(fork: Size, in_hand: Size?) -> Pen {
   match in_hand {
-    some(at) if fork == at => Pen { style: palette.busy(support), mark: '●' }
-    some(at) if fork > at => Pen { style: palette.faint }
-    else => Pen { style: palette.brass(support) }
+    some(at) if fork == at => Pen { style: Palette.style(:fresh), mark: '●' }
+    some(at) if fork > at => Pen { style: Palette.style(:faint) }
+    else => Pen { style: Palette.style(:brass) }
   }
 }
 
 fn verdict_pen(fork: Size, findings: Report) -> Pen {
   match findings.verdicts[fork] {
-    :correct(_) => Pen { style: palette.correct, mark: '✓' }
-    :mistaken(_) if findings.focused()?.fork == fork => Pen { style: palette.accused, mark: '✗' }
-    :mistaken(_) => Pen { style: palette.mistaken, mark: '✗' }
+    :correct(_) => Pen { style: Palette.style(:correct), mark: '✓' }
+    :mistaken(_) if findings.focused()?.fork == fork => Pen {
+      style: Palette.style(:accused),
+      mark: '✗',
+    }
+    :mistaken(_) => Pen { style: Palette.style(:mistaken), mark: '✗' }
   }
 }
 
-fn draw_headings(
-  edit frame: Frame,
-  hidden: [Trait],
-  status: Str,
-  layout: Layout,
-  support: ColorSupport,
-) {
-  frame.put(0, 0, "─".repeat(frame.columns), palette.faint)
-  frame.put(layout.margin - 1, 0, " The classifier ", palette.heading(support))
-  frame.put(layout.margin, 1, status, palette.faint)
+fn draw_headings(edit frame: Frame, hidden: [Trait], status: Str, layout: Layout) {
+  frame.put(0, 0, "─".repeat(frame.columns), Palette.style(:faint))
+  frame.put(layout.margin - 1, 0, " The classifier ", Palette.style(:heading))
+  frame.put(layout.margin, 1, status, Palette.style(:faint))
   for at, kind in Trait.all {
-    style = if hidden.has(kind) {
-      Style { dim: true, strike: true }
-    } else {
-      palette.heading(support)
-    }
-
-    frame.put(layout.trait_column(at) - 1, 0, " {at + 1} ", palette.plain)
+    style = Palette.style(if hidden.has(kind) { :hidden_heading } else { :heading })
+    frame.put(layout.trait_column(at) - 1, 0, " {at + 1} ", Palette.style(:plain))
     frame.put(layout.trait_column(at), 1, kind.name, style)
   }
 }
@@ -201,35 +187,26 @@ fn draw_species(
   findings: Report?,
   layout: Layout,
   row: Size,
-  support: ColorSupport,
 ) {
-  frame.put(layout.name_column(), row, species.name, name_style(species, findings, support))
+  frame.put(layout.name_column(), row, species.name, name_style(species, findings))
   for at, kind in Trait.all {
     if hidden.has(kind) {
-      frame.put(layout.trait_column(at), row, "░░░░░", palette.faint)
+      frame.put(layout.trait_column(at), row, "░░░░░", Palette.style(:faint))
     } else {
-      style = trait_style(species.name, kind, findings)
+      style = Palette.style(trait_role(species.name, kind, findings))
       frame.put(layout.trait_column(at), row, species.looks.feature(kind).word(), style)
     }
   }
 }
 
-fn name_style(species: Species, findings: Report?, support: ColorSupport) -> Style {
+fn name_style(species: Species, findings: Report?) -> Style {
   is_accused =
     findings is some(found) and found.focused() is some(family) and family.members.has(species.name)
-  if is_accused {
-    Style { ..palette.accused, reverse: true }
-  } else {
-    palette.of_shell(species.looks.shell(), support)
-  }
+  Palette.style(if is_accused { :accused_name } else { :beetle(species.looks.shell()) })
 }
 
-fn trait_style(name: Str, kind: Trait, findings: Report?) -> Style {
-  found = findings else return palette.plain
-  if found.focused() is some(family) and family.blames(name, kind) {
-    return palette.accused_lookalike
-  }
-
-  if found.false_families.any(other => other.blames(name, kind)) { return palette.lookalike }
-  palette.plain
+fn trait_role(name: Str, kind: Trait, findings: Report?) -> Role {
+  found = findings else return :plain
+  if found.focused() is some(family) and family.blames(name, kind) { return :accused_lookalike }
+  if found.false_families.any(other => other.blames(name, kind)) { :lookalike } else { :plain }
 }

@@ -1,33 +1,21 @@
 // The specimen card: a line on who the picked species is, and its portrait beside its six forms.
-import colors { ColorSupport }
 import extra/tui { Frame, Run }
 import /src/anatomy/looks { Trait }
 import /src/ancestry { Species }
 import ./footer
-import ./palette
+import ./palette { Palette }
 import ./portrait
 
 const form_width = 20
 const min_columns = 80  // A narrower screen just cuts off the right side.
 
-pub fn draw(
-  edit frame: Frame,
-  species: Species,
-  died_in: Int?,
-  is_revealed: Bool,
-  support: ColorSupport,
-) {
+pub fn draw(edit frame: Frame, species: Species, died_in: Int?, is_revealed: Bool) {
   portrait_rows = Size.of(frame.rows - 1) else return
-  inks = if died_in is none {
-    portrait.natural_inks(species.looks, support)
-  } else {
-    portrait.ghost_inks
-  }
-
-  portrait.engrave(species.looks, portrait_rows, 0.0, inks).print(edit frame, 1, 1)
+  is_ghost = died_in is not none
+  portrait.engrave(species.looks, portrait_rows, 0.0, is_ghost).print(edit frame, 1, 1)
 
   fate = if died_in is some(generation) { "died out in {generation}" } else { "lives" }
-  name_style = if died_in is none { palette.emphasized(inks.shell, support) } else { inks.shell }
+  name_style = Palette.style(if is_ghost { :ghost } else { :card_name(species.looks.shell()) })
   heading = [
     Run { text: species.name, style: name_style },
     Run { text: " {fate} {species.home.place}" },
@@ -35,16 +23,16 @@ pub fn draw(
   ]
 
   frame.put_row(1, 0, heading)
-  draw_way_out(edit frame, 1 + tui.row_width(heading), support)
+  draw_way_out(edit frame, 1 + tui.row_width(heading))
 
   column = portrait.width(portrait_rows) + 4
   top = 1 + max(portrait_rows - looks.trait_count, 0) / 2
   listed = Trait.all.first_items(portrait_rows)
   for at, kind in listed {
-    frame.put(column, top + at, species.looks.feature(kind).phrase(), palette.plain)
+    frame.put(column, top + at, species.looks.feature(kind).phrase(), Palette.style(:plain))
     if is_revealed {
       origin = "arose in {species.origin(kind)} in {species.originator(kind)}"
-      frame.put(column + form_width, top + at, origin, palette.plain)
+      frame.put(column + form_width, top + at, origin, Palette.style(:plain))
     }
   }
 
@@ -55,13 +43,18 @@ pub fn draw(
 fn draw_count(edit frame: Frame, left_out: Int) {
   count = "  +{left_out} more"
   (column, row) = frame.write_position()
-  frame.put(min(column, max(frame.columns, min_columns) - count.size), row, count, palette.plain)
+  frame.put(
+    min(column, max(frame.columns, min_columns) - count.size),
+    row,
+    count,
+    Palette.style(:plain),
+  )
 }
 
 // The hint gives way to a long heading: first its margin goes, and then its second word.
-fn draw_way_out(edit frame: Frame, heading_end: Int, support: ColorSupport) {
+fn draw_way_out(edit frame: Frame, heading_end: Int) {
   has_room = heading_end + " esc drop".size <= frame.columns
-  hint = footer.hints([("esc", if has_room { "drop" } else { "" })], support)
+  hint = footer.hints([("esc", if has_room { "drop" } else { "" })])
   frame.put_row(max(frame.columns - tui.row_width(hint), heading_end), 0, hint)
 }
 

@@ -7,12 +7,14 @@ import ./reading {
   engraving, last_stage_line, marked, on_stage, squeezed, stage_lines, stage_runs, table_and_notes,
 }
 
+with Palette = palette.Colors { support: :ansi256 }
+
 type Date = Int where it >= 0
 
 // Returns the lines of a card, in the room that it has at 80 by 24, or more.
 fn lines_of(species: Species, died_in: Int?, size: (Int, Int)) -> List<Text> {
   var frame = Frame.new(size)
-  draw(edit frame, species, died_in, true, :ansi256)
+  draw(edit frame, species, died_in, true)
   frame.text().lines().map(line => "{line}")
 }
 
@@ -90,7 +92,7 @@ test "a dead species keeps its card, in gray, and tells its history only once th
   expect on_stage(screen)
     == "Elatella died out in 37 in the caves esc drop "
       + "stag horns cross bands stilt legs a round body an amber shell short feelers"
-  expect visitor.card_inks("Elatella").all(ink => ink == palette.faint)
+  expect visitor.card_inks("Elatella").all(ink => ink == tui.Style { dim: true })
 
   revealed = visitor.press("r")
   shown = on_stage(revealed)
@@ -114,7 +116,7 @@ test "going back over a death picks the species again, and going forward brings 
   expect screen.contains("generation 36 of 37") and marked(screen) == "Elatella"
   expect on_stage(screen).starts_with("Elatella lives in the caves")
   inks = visitor.card_inks("Elatella")
-  expect inks.has(palette.of_shell(:amber, :ansi256)) and not inks.any(ink => ink.dim)
+  expect inks.has(Palette.style(:beetle(:amber))) and not inks.any(ink => ink.dim)
 
   later = visitor.press("nnnnnn")
   expect later.contains("generation 42 · ") and later.contains("Elatella died out in 37")
@@ -200,8 +202,7 @@ test "any card is whole, with the longest names and dates" (forms: [Form; 6], ho
     }
 
     var alone = Frame.new(size)
-    portrait.engrave(beetle, size.1 - 1, 0.0, portrait.natural_inks(beetle, :ansi256))
-      .print(edit alone, 0, 0)
+    portrait.engrave(beetle, size.1 - 1, 0.0, is_ghost: false).print(edit alone, 0, 0)
     expect engraving(lines.join("")).size == engraving(alone.text()).size
   }
 }
@@ -280,7 +281,7 @@ test "at 80 columns or more, a card of any height gives each form or counts it" 
   ]) {
     species = Species { ..Species.founder("Tenebella", beetle, :pond), origins: [arose_in; 6] }
     var frame = Frame.new((80 + extra_columns / 8, rows))
-    draw(edit frame, species, none, is_revealed, :ansi256)
+    draw(edit frame, species, none, is_revealed)
     lines = frame.text().lines().map(line => "{line}")
     listed = lines.filter(line => {
       Trait.all.any(kind => line.contains(" {beetle.feature(kind).phrase()}"))
@@ -296,7 +297,7 @@ test "at 80 columns or more, a card of any height gives each form or counts it" 
     }
 
     var alone = Frame.new((80, rows))
-    portrait.engrave(beetle, rows - 1, 0.0, portrait.ghost_inks).print(edit alone, 0, 0)
+    portrait.engrave(beetle, rows - 1, 0.0, is_ghost: true).print(edit alone, 0, 0)
     expect engraving(frame.text()).size == engraving(alone.text()).size
   }
 }

@@ -5,7 +5,7 @@ import /src/evolution { Entry, Event }
 import /src/habitat
 import /src/report { Report }
 import /src/verdict { Lookalike }
-import ./palette
+import ./palette { Palette }
 
 fn describe(event: Event) -> Text {
   match event {
@@ -21,7 +21,7 @@ fn describe(event: Event) -> Text {
 // Lists the latest events that fit, with the newest first.
 pub fn chronicle(entries: [Entry], rows: Size) {
   for age, entry in entries.last_items(rows).reversed() {
-    style = if age == 0 { palette.plain } else { palette.faint }
+    style = Palette.style(if age == 0 { :plain } else { :faint })
     ui.label("{entry.generation} {describe(entry.event)}", style: style)
   }
 }
@@ -37,14 +37,14 @@ pub fn inquest(findings: Report, columns: Int, rows: Int) -> List<Line> {
 
   family = findings.focused() else {
     text = "✓ Every family is true. The classifier hasn't been fooled, for now."
-    return [[Run { text, style: palette.correct }]]
+    return [[Run { text, style: Palette.style(:correct) }]]
   }
 
   mistake = family.mistake
   title = "✗ False family {findings.focus + 1} of {findings.false_families.size}: "
   kin = "  Their nearest ancestor, {mistake.nearest.name}, also gave rise to "
   notes = [
-    Note { start: [Run { text: title, style: palette.accused }], items: family.members },
+    Note { start: [Run { text: title, style: Palette.style(:accused) }], items: family.members },
     Note { start: [Run { text: kin }], items: mistake.left_out },
   ] + blame(mistake.lookalikes, columns, max(rows - 2, 1))
 
@@ -84,7 +84,7 @@ fn how_it_arose(alike: Lookalike, columns: Int) -> Note {
   var note = Note {
     start: [
       Run { text: "  Lookalike: " },
-      Run { text: alike.feature.phrase(), style: palette.accused_lookalike },
+      Run { text: alike.feature.phrase(), style: Palette.style(:accused_lookalike) },
       Run { text: " arose separately in generations " },
     ],
     items: alike.arose_in.map(generation => "{generation}"),

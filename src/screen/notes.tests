@@ -8,6 +8,8 @@ import /src/verdict { Mistake }
 import /src/visitor { Visitor, paused, right_arrow }
 import ./reading { below_the_parade, bottom_line, drawn_families }
 
+with Palette = palette.Colors { support: :ansi256 }
+
 // What's left for the notes at 80 by 24, when the table is full.
 const width = 78
 const height = 3

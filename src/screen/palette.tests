@@ -2,7 +2,7 @@
 import codec
 import colors
 import sha256
-import extra/tui { Color, Frame, Run }
+import extra/tui { Frame, Run }
 import /src/main { any_visit, screen_after }
 import /src/visitor { down_arrow, paused }
 import ./reading { cabinet_top, engraving, stage_runs }
@@ -77,7 +77,7 @@ table due_color(among_256: Color) -> Color? {
 }
 
 test "lookalikes have the contrast that WCAG asks of text, on white and on black" {
-  light = luminance(each(lookalike, accused_lookalike))
+  light = luminance(Colors { support: :ansi256 }.style(each(Role.lookalike, :accused_lookalike)))
   expect 1.05 / (light + 0.05) >= 4.5 and (light + 0.05) / 0.05 >= 4.5
 }
 

@@ -2,10 +2,9 @@
 //
 // Shapes are given for one side and mirrored. x runs from the tail to the horns and y out from the
 // spine, in units that are one dot each when the portrait is six rows tall.
-import colors { ColorSupport }
 import extra/tui { Style }
 import /src/anatomy/looks { Body, Feelers, Horns, Legs, Looks, Spots }
-import ./palette
+import ./palette { Palette }
 import ./plate { Plate, Point, dots_across, dots_down }
 
 const height = 24.0
@@ -14,20 +13,13 @@ const tail_room = 20.0
 // The columns that a portrait of this many rows takes.
 pub fn width(rows: Size) -> Size { rows * 7 / 2 }
 
-pub data Inks { shell: Style, limbs: Style }
-
-pub const ghost_inks = Inks { shell: palette.faint, limbs: palette.faint }
-
-pub fn natural_inks(beetle: Looks, support: ColorSupport) -> Inks {
-  Inks { shell: palette.of_shell(beetle.shell(), support), limbs: palette.brass(support) }
-}
-
 // `stride` goes from -1 to 1 and back as the beetle walks.
-pub fn engrave(beetle: Looks, rows: Size, stride: F64, inks: Inks) -> Plate {
-  var burin = Burin { plate: Plate(width(rows), rows), ink: inks.limbs }
+pub fn engrave(beetle: Looks, rows: Size, stride: F64, is_ghost: Bool) -> Plate {
+  limb_ink = Palette.style(if is_ghost { :ghost } else { :brass })
+  var burin = Burin { plate: Plate(width(rows), rows), ink: limb_ink }
   burin.legs(beetle.legs(), stride)
   burin.feelers(beetle.feelers())
-  burin.ink = inks.shell
+  burin.ink = Palette.style(if is_ghost { :ghost } else { :beetle(beetle.shell()) })
   burin.horns(beetle.horns())
   burin.fill((x, y) => is_head_or_thorax(x, y) or y <= girth(beetle.body(), x))
   burin.erase((x, y) => is_marking(beetle.body(), beetle.spots(), x, y))

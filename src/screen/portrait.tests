@@ -1,10 +1,11 @@
 import extra/tui { Frame }
 import /src/anatomy/looks { Form }
 
+with Palette = palette.Colors { support: :ansi256 }
+
 fn picture(forms: [Form; 6], rows: Size, stride: F64) -> Text {
   var frame = Frame.new((width(rows), rows))
-  engrave(Looks { forms }, rows, stride, natural_inks(Looks { forms }, :ansi256))
-    .print(edit frame, 0, 0)
+  engrave(Looks { forms }, rows, stride, is_ghost: false).print(edit frame, 0, 0)
   frame.runs().map(row => tui.format_runs(row, :ansi256)).join("\n")
 }
 

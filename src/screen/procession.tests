@@ -4,6 +4,8 @@ import /src/samples { cousins }
 import /src/visitor { Visitor, fooled_twice }
 import ./reading { engraving }
 
+with Palette = palette.Colors { support: :ansi256 }
+
 // Returns the words under the beetles, from left to right.
 fn label_words(frame: Frame) -> List<Text> {
   last_row = frame.runs()[frame.rows - 1].map(run => run.text).join("")
@@ -47,7 +49,7 @@ test "each beetle has its own label, whole and apart, in a parade of any size" (
 
   for rows in [5, 6, 7, 10] {
     var frame = Frame.new((120 + Int(extra_columns), rows))
-    draw(edit frame, state.parade, generation, findings, :ansi256)
+    draw(edit frame, state.parade, generation, findings)
 
     // The screen's edges may cut the first word and the last.
     words = label_words(frame)
