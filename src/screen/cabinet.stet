@@ -9,7 +9,7 @@ import /src/names
 import /src/pedigree
 import /src/report { Report }
 import ./branches { Pen }
-import ./footer
+import ./key_hints { hints }
 import ./palette { Palette, Role }
 import ./plate { Plate, dots_across, dots_down }
 
@@ -110,7 +110,7 @@ fn draw_truth(
   tree_column = name_column + names.max_length + 1
   title = " True ancestry "
   frame.put(tree_column + layout.tree_width + 1 - title.size, 0, title, Palette.style(:heading))
-  arrows = footer.hints([("←→", "false families")])
+  arrows = hints([("←→", "false families")])
   frame.put_row(tree_column + layout.tree_width + 1 - tui.row_width(arrows), 1, arrows)
   pens = List.filled(truth.forks.size, Pen { style: Palette.style(:brass) })
   frame.put_frame(

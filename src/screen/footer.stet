@@ -3,6 +3,7 @@ import extra/term_ui as ui
 import extra/tui { Run }
 import /src/app { App, Refusal }
 import /src/fossils { Record }
+import ./key_hints { hints }
 import ./palette { Palette }
 
 const wordy_columns = 101
@@ -64,12 +65,5 @@ fn key_list(state: App, columns: Size) -> List<Run> {
     ("r", if state.is_revealed { "conceal" } else { reveal_action }),
     ("↑↓", "pick"),
     ("q", "quit"),
-  ])
-}
-
-pub fn hints(keys: [(Str, Str)]) -> List<Run> {
-  keys.flat_map(((key, action)) => [
-    Run { text: " {key}", style: Palette.style(:heading) },
-    Run { text: " {action} ", style: Palette.style(:faint) },
   ])
 }
