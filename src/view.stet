@@ -1,20 +1,20 @@
-// How the screen is divided, and what each key does.
+// What the screen shows, from top to bottom, and what each key does.
 import colors { ColorSupport }
 import extra/term_ui as ui
+import extra/tui { Frame }
 import ./anatomy/looks { Trait }
 import ./app { App }
-import ./evolution { max_species }
+import ./report { Report }
 import ./screen/cabinet
 import ./screen/card
+import ./screen/floor_plan { FloorPlan }
 import ./screen/footer
 import ./screen/notes
 import ./screen/palette { Palette }
 import ./screen/procession
 
 pub const tick_time = 80ms
-const roomy_rows = 36
-const min_note_rows = 3
-const min_parade_rows = 5
+const note_margin = 1
 const trait_keys: [Char; looks.trait_count] = ['1', '2', '3', '4', '5', '6']
 
 pub fn show(edit state: App, support: ColorSupport) {
@@ -112,33 +112,31 @@ fn title_line(state: App) {
   })
 }
 
-// The cabinet and the notes get their rows first, and the parade grows with what's left.
 fn exhibits(state: App, columns: Size, rows: Size) {
-  pitch = if rows >= roomy_rows { 2 } else { 1 }
-  free = rows - cabinet.height(pitch)
-  parade_rows = min(min(free - min_note_rows, free * 7 / 10), max(columns / 12, 7))
-  if parade_rows >= min_parade_rows {
-    ui.canvas(height: :fixed(parade_rows), (edit frame) => match state.picked() {
-      some(species) => card.draw(edit frame, species, state.pick?.died_in(), state.is_revealed)
-      none => procession.draw(edit frame, state.parade, state.world.generation, state.findings())
-    })
-  }
-
-  // An inquest that's short of room borrows the rows that the table isn't using.
-  note_rows = if parade_rows >= min_parade_rows { free - parade_rows } else { free }
-  spare_rows = (max_species - state.world.population.living.size) * pitch
-  inquest = match state.findings() {
-    some(findings) => notes.inquest(findings, columns - 2, note_rows + spare_rows)
+  plan = FloorPlan(columns, rows, state.world.population.living.size)
+  findings = state.findings()
+  inquest = match findings {
+    some(found) => notes.inquest(found, columns - 2 * note_margin, plan.room_for_inquest())
     none => []
   }
 
-  borrowed = (inquest.size - note_rows).clamp(0, spare_rows)
+  if plan.stage_rows > 0 {
+    ui.canvas(height: :fixed(plan.stage_rows), (edit frame) => stage(edit frame, state, findings))
+  }
+
   ui.canvas(
-    height: :fixed(cabinet.height(pitch) - borrowed),
-    (edit frame) => cabinet.draw(edit frame, state, pitch),
+    height: :fixed(plan.cabinet_rows(inquest.size)),
+    (edit frame) => cabinet.draw(edit frame, state, plan.pitch),
   )
-  ui.column(padding: (1, 0), () => {
+  ui.column(padding: (note_margin, 0), () => {
     for line in inquest { ui.styled_text(line, wraps: false) }
     ui.with_size((_, rows_left) => notes.chronicle(state.world.chronicle, rows_left))
   })
+}
+
+fn stage(edit frame: Frame, state: App, findings: Report?) {
+  match state.picked() {
+    some(species) => card.draw(edit frame, species, state.pick?.died_in(), state.is_revealed)
+    none => procession.draw(edit frame, state.parade, state.world.generation, findings)
+  }
 }

@@ -12,6 +12,9 @@ const gap_after_portrait = 3
 const form_width = 20
 const min_columns = 80  // A narrower screen just cuts off the right side.
 
+// A card with fewer rows than this leaves out its last forms.
+pub const whole_rows = heading_rows + trait_count
+
 // The portrait has every row below the heading, and the forms are centered beside it.
 data Layout { body_rows: Size, forms_column: Size, forms_top: Size, forms_width: Int }
 
