@@ -1,4 +1,4 @@
-// The living species and their true ancestry. This module keeps the record of what happens, and
+// The living species and their true ancestry. This module keeps track of what happens, and
 // evolution.stet chooses what does.
 import ./anatomy/looks { Feature, Looks, Specimen, Trait, trait_count }
 import ./habitat { Habitat }
@@ -87,15 +87,15 @@ pub type Population {
   // Every ancestor that each living species ever had. Only proofs can afford to remember them all.
   pub readonly history: ProofOnly<List<Lineage>>,
 }
-  // The lineages on record show just the families of that history, with no ancestor to spare.
-  claim lineages.is_true_to(record_of(@living), @history)
-  claim lineages.is_lean(record_of(@living))
+  // The lineages that are kept show just the families of that history, with no ancestor to spare.
+  claim lineages.is_true_to(lineages_of(@living), @history)
+  claim lineages.is_lean(lineages_of(@living))
   // The beetles never all die.
   claim @living.size >= 1
   // Trees and verdicts know a species by its name alone.
   claim @living.all_distinct(species => species.name)
 
-pub spec fn record_of(living: [Species]) -> [Lineage] { living.map(species => species.lineage) }
+pub spec fn lineages_of(living: [Species]) -> [Lineage] { living.map(species => species.lineage) }
 
 pub fn Population.new(take founder: Species) -> Population {
   proved require founder.lineage.is_empty()
@@ -133,7 +133,7 @@ pub fn Population.names_in_use(self) -> List<Text> {
   for at, species in @living {
     invariant names.size <= at * @living.size
 
-    proof lineages.a_lean_lineage_is_short(record_of(@living), at)
+    proof lineages.a_lean_lineage_is_short(lineages_of(@living), at)
     names.push(species.name)
     for elder in species.lineage { names.push_unique(elder.name) }
   }
@@ -260,9 +260,9 @@ pub fn Population.split(
   claim @follows_split(old self, index, first, second, generation)
 
   spec elder = Ancestor { name: @living[index].name, split_in: generation }
-  spec record = record_of(@living)
-  proof lineages.a_split_keeps_it_true(record, @history, index, elder)
-  proof lineages.a_split_keeps_it_lean(record, index, elder)
+  spec kept = lineages_of(@living)
+  proof lineages.a_split_keeps_it_true(kept, @history, index, elder)
+  proof lineages.a_split_keeps_it_lean(kept, index, elder)
   @history = proof_only(lineages.after_split(@history, index, elder))
 
   parent = @living.remove(index)
@@ -293,10 +293,10 @@ pub fn Population.die_out(edit self, index: Size) {
   nearest = dead.lineage.last() else panic("a species with living relatives has an ancestor")
   forget(edit @living, nearest)
 
-  spec record = record_of(old @living)
-  prove record_of(@living) == lineages.after_death(record, index, nearest)
-  proof lineages.a_death_keeps_it_true(record, @history, index, nearest)
-  proof lineages.a_death_keeps_it_lean(record, index, nearest)
+  spec kept = lineages_of(old @living)
+  prove lineages_of(@living) == lineages.after_death(kept, index, nearest)
+  proof lineages.a_death_keeps_it_true(kept, @history, index, nearest)
+  proof lineages.a_death_keeps_it_lean(kept, index, nearest)
   @history = proof_only(@history.without(index))
 }
 

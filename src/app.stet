@@ -316,7 +316,7 @@ pub fn App.findings(self) -> Report? {
   prove every at, fork in proposal.forks {
     verdict.is_true_to_history(findings.verdicts[at], fork, @world.population)
   } by {
-    verdict.the_record_is_enough(findings.verdicts[at], fork, @world.population)
+    verdict.kept_lineages_are_enough(findings.verdicts[at], fork, @world.population)
   }
 
   findings

@@ -52,13 +52,13 @@ pub type World {
   claim @chronicle.size <= chronicle_size
   claim lineages.predate(@population.history, @generation + 1)
 
-// However long the parade runs, no species has more than nine ancestors on record.
-pub proof fn the_record_stays_small(world: World, index: Size) {
+// However long the parade runs, no species has more than nine ancestors in its lineage.
+pub proof fn lineages_stay_short(world: World, index: Size) {
   require index < world.population.living.size
 
   claim world.population.living[index].lineage.size <= 9
 
-  lineages.a_lean_lineage_is_short(ancestry.record_of(world.population.living), index)
+  lineages.a_lean_lineage_is_short(ancestry.lineages_of(world.population.living), index)
 }
 
 // Returns a world of one species, from which all the others will descend.

@@ -5,7 +5,7 @@ test "a seed always gives the same world, and another seed another" {
   expect opening(1).population.living != opening(2).population.living
 }
 
-test "a long run stays lively, and its record stays small" {
+test "a long run stays lively, and its lineages stay short" {
   var world = opening(each(1, -7)), splits = 0, changes = 0, deaths = 0
   for _ in 0..1000 {
     world = world.next()

@@ -1,5 +1,6 @@
 // What a list of lineages has to be like to tell the truth, and why a split or a death keeps it so.
-// Each list has a lineage for every living species. None of this runs.
+// Each list has a lineage for every living species: `history` with every ancestor that it ever had,
+// and `kept` with just those that the program remembers. None of this runs.
 import ./ancestry { Ancestor }
 
 pub type Lineage = List<Ancestor>
@@ -56,11 +57,11 @@ spec fn are_resolved(lines: [Lineage]) -> Bool {
   }
 }
 
-// An ancestor that's on record at all is on record for just its true descendants.
-pub spec fn agree(record: [Lineage], history: [Lineage]) -> Bool {
-  record.size == history.size and every line in record {
+// An ancestor that's kept at all is kept for just its true descendants.
+pub spec fn agree(kept: [Lineage], history: [Lineage]) -> Bool {
+  kept.size == history.size and every line in kept {
     every elder in line {
-      every at, other in record { other.has(elder) == history[at].has(elder) }
+      every at, other in kept { other.has(elder) == history[at].has(elder) }
     }
   }
 }
@@ -69,28 +70,28 @@ spec fn share_one_since(a: [Ancestor], b: [Ancestor], generation: Int) -> Bool {
   any elder in a { b.has(elder) and elder.split_in >= generation }
 }
 
-// The nearest common ancestor of these two species is on record.
-spec fn has_fork(record: [Lineage], history: [Lineage], i: Int, j: Int) -> Bool {
-  require record.size == history.size, 0 <= i < record.size, 0 <= j < record.size
+// The nearest common ancestor of these two species is kept.
+spec fn has_fork(kept: [Lineage], history: [Lineage], i: Int, j: Int) -> Bool {
+  require kept.size == history.size, 0 <= i < kept.size, 0 <= j < kept.size
 
   i == j or every elder in history[i] {
-    if history[j].has(elder) { share_one_since(record[i], record[j], elder.split_in) }
+    if history[j].has(elder) { share_one_since(kept[i], kept[j], elder.split_in) }
   }
 }
 
-spec fn has_every_fork(record: [Lineage], history: [Lineage]) -> Bool {
-  record.size == history.size and every i in 0..record.size {
-    every j in 0..record.size { has_fork(record, history, i, j) }
+spec fn has_every_fork(kept: [Lineage], history: [Lineage]) -> Bool {
+  kept.size == history.size and every i in 0..kept.size {
+    every j in 0..kept.size { has_fork(kept, history, i, j) }
   }
 }
 
-pub spec fn is_true_to(record: [Lineage], history: [Lineage]) -> Bool {
+pub spec fn is_true_to(kept: [Lineage], history: [Lineage]) -> Bool {
   are_nested(history)
     and are_related(history)
     and are_resolved(history)
-    and agree(record, history)
-    and has_every_fork(record, history)
-    and every line in record { is_oldest_first(line) }
+    and agree(kept, history)
+    and has_every_fork(kept, history)
+    and every line in kept { is_oldest_first(line) }
 }
 
 pub spec fn after_split(lines: [Lineage], index: Int, parent: Ancestor) -> [Lineage] {
@@ -115,19 +116,19 @@ spec fn old_place(at: Int, index: Int, count: Int) -> Int {
 }
 
 pub proof fn a_split_keeps_it_true(
-  record: [Lineage],
+  kept: [Lineage],
   history: [Lineage],
   index: Int,
   parent: Ancestor,
 ) {
-  require is_true_to(record, history), 0 <= index < record.size, predate(history, parent.split_in)
+  require is_true_to(kept, history), 0 <= index < kept.size, predate(history, parent.split_in)
 
-  claim is_true_to(after_split(record, index, parent), after_split(history, index, parent))
+  claim is_true_to(after_split(kept, index, parent), after_split(history, index, parent))
 
   later = after_split(history, index, parent)
-  prove predate(record, parent.split_in)
-  prove agree(after_split(record, index, parent), later)
-  prove has_every_fork(after_split(record, index, parent), later)
+  prove predate(kept, parent.split_in)
+  prove agree(after_split(kept, index, parent), later)
+  prove has_every_fork(after_split(kept, index, parent), later)
   prove are_nested(later)
   prove every i, a in later {
     every j, b in later {
@@ -156,48 +157,48 @@ proof fn three_after_split(lines: [Lineage], index: Int, parent: Ancestor, i: In
 }
 
 pub proof fn a_death_keeps_it_true(
-  record: [Lineage],
+  kept: [Lineage],
   history: [Lineage],
   index: Int,
   nearest: Ancestor,
 ) {
-  require is_true_to(record, history), 0 <= index < record.size, record[index].last() == nearest
+  require is_true_to(kept, history), 0 <= index < kept.size, kept[index].last() == nearest
 
-  claim is_true_to(after_death(record, index, nearest), history.without(index))
+  claim is_true_to(after_death(kept, index, nearest), history.without(index))
 
-  later = after_death(record, index, nearest)
+  later = after_death(kept, index, nearest)
   survivors = history.without(index)
   prove agree(later, survivors)
-  prove every line in record { is_oldest_first(drop(line, nearest)) }
+  prove every line in kept { is_oldest_first(drop(line, nearest)) }
 
   prove every i in 0..later.size {
     every j in 0..later.size { has_fork(later, survivors, i, j) }
   } by {
-    two_after_death(record, history, index, nearest, i, j)
+    two_after_death(kept, history, index, nearest, i, j)
   }
 }
 
 proof fn two_after_death(
-  record: [Lineage],
+  kept: [Lineage],
   history: [Lineage],
   index: Int,
   nearest: Ancestor,
   i: Int,
   j: Int,
 ) {
-  require is_true_to(record, history), 0 <= index < record.size, record[index].last() == nearest
-  require 0 <= i < record.size - 1, 0 <= j < record.size - 1
+  require is_true_to(kept, history), 0 <= index < kept.size, kept[index].last() == nearest
+  require 0 <= i < kept.size - 1, 0 <= j < kept.size - 1
 
-  spec later = after_death(record, index, nearest)
+  spec later = after_death(kept, index, nearest)
   claim has_fork(later, history.without(index), i, j)
 
   if i == j { return }
-  (x, y) = (old_place(i, index, record.size), old_place(j, index, record.size))
-  if record[x].has(nearest) and record[y].has(nearest) {
-    a_newer_ancestor_remains(record, history, index, nearest, x, y)
+  (x, y) = (old_place(i, index, kept.size), old_place(j, index, kept.size))
+  if kept[x].has(nearest) and kept[y].has(nearest) {
+    a_newer_ancestor_remains(kept, history, index, nearest, x, y)
   }
 
-  still_shared(record[x], record[y], nearest)
+  still_shared(kept[x], kept[y], nearest)
 }
 
 proof fn still_shared(a: [Ancestor], b: [Ancestor], forgotten: Ancestor) {
@@ -213,18 +214,18 @@ proof fn still_shared(a: [Ancestor], b: [Ancestor], forgotten: Ancestor) {
 // The dead species was alone on its branch of its nearest ancestor, so two others that descend from
 // that one are both on the other branch.
 proof fn a_newer_ancestor_remains(
-  record: [Lineage],
+  kept: [Lineage],
   history: [Lineage],
   dead: Int,
   nearest: Ancestor,
   i: Int,
   j: Int,
 ) {
-  require is_true_to(record, history), 0 <= dead < record.size, record[dead].last() == nearest
-  require 0 <= i < record.size, 0 <= j < record.size, i != j, i != dead, j != dead
-  require record[i].has(nearest), record[j].has(nearest)
+  require is_true_to(kept, history), 0 <= dead < kept.size, kept[dead].last() == nearest
+  require 0 <= i < kept.size, 0 <= j < kept.size, i != j, i != dead, j != dead
+  require kept[i].has(nearest), kept[j].has(nearest)
 
-  claim share_one_since(record[i], record[j], nearest.split_in + 1)
+  claim share_one_since(kept[i], kept[j], nearest.split_in + 1)
 
   prove history[i].has(nearest) and history[j].has(nearest) and history[dead].has(nearest)
   prove not are_closer(history[i], history[dead], history[j])
@@ -232,32 +233,30 @@ proof fn a_newer_ancestor_remains(
   prove are_closer(history[i], history[j], history[dead])
 }
 
-// A forgotten ancestor of two or more species has a stand-in on record, with the same descendants.
+// A forgotten ancestor of two or more species has a kept stand-in, with the same descendants.
 pub proof fn no_family_is_lost(
-  record: [Lineage],
+  kept: [Lineage],
   history: [Lineage],
   elder: Ancestor,
   i: Int,
   j: Int,
 ) {
-  require is_true_to(record, history), 0 <= i < record.size, 0 <= j < record.size, i != j
+  require is_true_to(kept, history), 0 <= i < kept.size, 0 <= j < kept.size, i != j
   require history[i].has(elder), history[j].has(elder)
 
-  claim any head in record[i] {
-    every k in 0..record.size { record[k].has(head) == history[k].has(elder) }
+  claim any head in kept[i] {
+    every k in 0..kept.size { kept[k].has(head) == history[k].has(elder) }
   }
 
-  // The stand-in is the oldest ancestor on record that isn't older than `elder`.
-  head = record[i].first_where(other => other.split_in >= elder.split_in) else return
+  // The stand-in is the oldest kept ancestor that isn't older than `elder`.
+  head = kept[i].first_where(other => other.split_in >= elder.split_in) else return
 
-  prove every k in 0..record.size { record[k].has(head) == history[k].has(elder) } by {
-    prove every other in record[i] {
-      history[i].has(other) and record[k].has(other) == history[k].has(other)
+  prove every k in 0..kept.size { kept[k].has(head) == history[k].has(elder) } by {
+    prove every other in kept[i] {
+      history[i].has(other) and kept[k].has(other) == history[k].has(other)
     }
 
-    prove if k != i and history[k].has(elder) {
-      share_one_since(record[i], record[k], elder.split_in)
-    }
+    prove if k != i and history[k].has(elder) { share_one_since(kept[i], kept[k], elder.split_in) }
   }
 }
 
@@ -266,99 +265,98 @@ spec fn part_at(a: [Ancestor], b: [Ancestor], elder: Ancestor) -> Bool {
   a.has(elder) and b.has(elder) and not share_one_since(a, b, elder.split_in + 1)
 }
 
-spec fn is_needed(record: [Lineage], i: Int, elder: Ancestor) -> Bool {
-  require 0 <= i < record.size
+spec fn is_needed(kept: [Lineage], i: Int, elder: Ancestor) -> Bool {
+  require 0 <= i < kept.size
 
-  any j in 0..record.size { j != i and part_at(record[i], record[j], elder) }
+  any j in 0..kept.size { j != i and part_at(kept[i], kept[j], elder) }
 }
 
-// An ancestor stays on record only while both of its branches live.
-pub spec fn is_lean(record: [Lineage]) -> Bool {
-  every i, line in record {
-    every elder in line { is_needed(record, i, elder) }
+// An ancestor is kept only while both of its branches live.
+pub spec fn is_lean(kept: [Lineage]) -> Bool {
+  every i, line in kept {
+    every elder in line { is_needed(kept, i, elder) }
   }
 }
 
-pub proof fn a_split_keeps_it_lean(record: [Lineage], index: Int, parent: Ancestor) {
-  require is_lean(record), 0 <= index < record.size, predate(record, parent.split_in)
+pub proof fn a_split_keeps_it_lean(kept: [Lineage], index: Int, parent: Ancestor) {
+  require is_lean(kept), 0 <= index < kept.size, predate(kept, parent.split_in)
 
-  spec later = after_split(record, index, parent)
+  spec later = after_split(kept, index, parent)
   claim is_lean(later)
 
   prove every i, line in later {
     every elder in line { is_needed(later, i, elder) }
   } by {
-    needed_after_split(record, index, parent, i, elder)
+    needed_after_split(kept, index, parent, i, elder)
   }
 }
 
 proof fn needed_after_split(
-  record: [Lineage],
+  kept: [Lineage],
   index: Int,
   parent: Ancestor,
   i: Int,
   elder: Ancestor,
 ) {
-  require is_lean(record), 0 <= index < record.size, predate(record, parent.split_in)
-  require 0 <= i <= record.size, after_split(record, index, parent)[i].has(elder)
+  require is_lean(kept), 0 <= index < kept.size, predate(kept, parent.split_in)
+  require 0 <= i <= kept.size, after_split(kept, index, parent)[i].has(elder)
 
-  spec later = after_split(record, index, parent)
+  spec later = after_split(kept, index, parent)
   claim is_needed(later, i, elder)
 }
 
 // Returns the position of a species on the other branch of this ancestor.
-spec fn cousin(record: [Lineage], i: Int, elder: Ancestor) -> Int {
-  require 0 <= i < record.size
+spec fn cousin(kept: [Lineage], i: Int, elder: Ancestor) -> Int {
+  require 0 <= i < kept.size
 
-  claim 0 <= result < record.size
-  claim if is_needed(record, i, elder) { result != i and part_at(record[i], record[result], elder) }
+  claim 0 <= result < kept.size
+  claim if is_needed(kept, i, elder) { result != i and part_at(kept[i], kept[result], elder) }
 
-  range_list(0, record.size).first_where(j => j != i and part_at(record[i], record[j], elder))
-    else i
+  range_list(0, kept.size).first_where(j => j != i and part_at(kept[i], kept[j], elder)) else i
 }
 
-pub proof fn a_death_keeps_it_lean(record: [Lineage], index: Int, nearest: Ancestor) {
-  require is_lean(record), are_nested(record), 0 <= index < record.size
-  require is_oldest_first(record[index]), record[index].last() == nearest
+pub proof fn a_death_keeps_it_lean(kept: [Lineage], index: Int, nearest: Ancestor) {
+  require is_lean(kept), are_nested(kept), 0 <= index < kept.size
+  require is_oldest_first(kept[index]), kept[index].last() == nearest
 
-  spec later = after_death(record, index, nearest)
+  spec later = after_death(kept, index, nearest)
   claim is_lean(later)
 
   prove every i, line in later {
     every elder in line { is_needed(later, i, elder) }
   } by {
-    needed_after_death(record, index, nearest, i, elder)
+    needed_after_death(kept, index, nearest, i, elder)
   }
 }
 
 proof fn needed_after_death(
-  record: [Lineage],
+  kept: [Lineage],
   index: Int,
   nearest: Ancestor,
   i: Int,
   elder: Ancestor,
 ) {
-  require is_lean(record), are_nested(record), 0 <= index < record.size
-  require is_oldest_first(record[index]), record[index].last() == nearest
-  require 0 <= i < record.size - 1, after_death(record, index, nearest)[i].has(elder)
+  require is_lean(kept), are_nested(kept), 0 <= index < kept.size
+  require is_oldest_first(kept[index]), kept[index].last() == nearest
+  require 0 <= i < kept.size - 1, after_death(kept, index, nearest)[i].has(elder)
 
-  spec later = after_death(record, index, nearest)
+  spec later = after_death(kept, index, nearest)
   claim is_needed(later, i, elder)
 
-  x = old_place(i, index, record.size)
-  prove later[i] == drop(record[x], nearest)
-  prove record[x].has(elder) and elder != nearest and record[index].has(nearest)
-  prove is_needed(record, x, elder) and is_needed(record, index, nearest)
+  x = old_place(i, index, kept.size)
+  prove later[i] == drop(kept[x], nearest)
+  prove kept[x].has(elder) and elder != nearest and kept[index].has(nearest)
+  prove is_needed(kept, x, elder) and is_needed(kept, index, nearest)
 
   // If the dead species stood for the other branch, its closest relative takes its place.
-  first = cousin(record, x, elder)
-  y = if first == index { cousin(record, index, nearest) } else { first }
+  first = cousin(kept, x, elder)
+  y = if first == index { cousin(kept, index, nearest) } else { first }
   if first == index {
-    a_relative_parts_there_too(record[x], record[index], record[y], elder, nearest)
+    a_relative_parts_there_too(kept[x], kept[index], kept[y], elder, nearest)
   }
 
   j = if y < index { y } else { y - 1 }
-  prove j != i and later[j] == drop(record[y], nearest)
+  prove j != i and later[j] == drop(kept[y], nearest)
   prove part_at(later[i], later[j], elder)
 }
 
@@ -376,15 +374,15 @@ proof fn a_relative_parts_there_too(
 }
 
 // Each ancestor in a lineage has a different living species on its other branch.
-pub proof fn a_lean_lineage_is_short(record: [Lineage], i: Int) {
-  require is_lean(record), 0 <= i < record.size, is_oldest_first(record[i])
+pub proof fn a_lean_lineage_is_short(kept: [Lineage], i: Int) {
+  require is_lean(kept), 0 <= i < kept.size, is_oldest_first(kept[i])
 
-  claim record[i].size < record.size
+  claim kept[i].size < kept.size
 
   pigeonhole_in_range(
-    record[i],
-    elder => cousin(record, i, elder) - Int(cousin(record, i, elder) > i),
+    kept[i],
+    elder => cousin(kept, i, elder) - Int(cousin(kept, i, elder) > i),
     0,
-    record.size - 1,
+    kept.size - 1,
   )
 }

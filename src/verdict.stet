@@ -45,25 +45,25 @@ pub spec fn is_true_to_history(verdict: Verdict, fork: Fork, population: Populat
   }
 }
 
-pub proof fn the_record_is_enough(verdict: Verdict, fork: Fork, population: Population) {
+pub proof fn kept_lineages_are_enough(verdict: Verdict, fork: Fork, population: Population) {
   require is_just(verdict, fork, population.living), fork.has_two_sides()
 
   claim is_true_to_history(verdict, fork, population)
 
   living = population.living
   family = fork.upper + fork.lower
-  record = ancestry.record_of(living)
+  kept = ancestry.lineages_of(living)
   prove family.has(fork.upper[0]) and family.has(fork.lower[0])
   i = living.find_where(species => species.name == fork.upper[0]) else return
   j = living.find_where(species => species.name == fork.lower[0]) else return
-  prove every at, species in living { record[at] == species.lineage }
+  prove every at, species in living { kept[at] == species.lineage }
   prove every elder: Ancestor {
     if population.is_family_of(elder, family) {
-      any head in record[i] { are_the_descendants(family, head, living) }
+      any head in kept[i] { are_the_descendants(family, head, living) }
     }
   } by {
     if population.is_family_of(elder, family) {
-      lineages.no_family_is_lost(record, population.history, elder, i, j)
+      lineages.no_family_is_lost(kept, population.history, elder, i, j)
     }
   }
 }
