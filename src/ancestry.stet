@@ -158,13 +158,13 @@ pub spec fn Population.continues(self, name: Text, earlier: Population, was: Tex
   @is_alive(name) and earlier.is_alive(was) and every i, before in earlier.living {
     every j, after in @living {
       if before.name == was and after.name == name {
-        leads_to(earlier.history[i], was, @history[j], name)
+        is_same_or_descendant(earlier.history[i], was, @history[j], name)
       }
     }
   }
 }
 
-spec fn leads_to(past: [Ancestor], was: Text, line: [Ancestor], name: Text) -> Bool {
+spec fn is_same_or_descendant(past: [Ancestor], was: Text, line: [Ancestor], name: Text) -> Bool {
   past.size <= line.size
     and (every at in 0..past.size { line[at] == past[at] })
     and was == if line.size == past.size { name } else { line[past.size].name }

@@ -74,7 +74,7 @@ pub fn World.founded(seed: Int) -> World {
   var rng = random.new(seed), forms: [looks.Form; trait_count] = [0; trait_count]
   for edit form in forms { form = rng.below(form_count) }
   name = names.invent(edit rng, [])
-  founder = Species.founder(name, Looks { forms }, pick(edit rng, Habitat.all))
+  founder = Species.founder(name, Looks { forms }, one_of(edit rng, Habitat.all))
   World { population: Population(founder), rng }
 }
 
@@ -133,7 +133,7 @@ fn split_one(edit population: Population, edit rng: Rng, generation: Int) -> Eve
 
   // The sisters change different traits, which `Species.origins` relies on.
   others = novelties(parent.looks).filter(novelty => novelty.kind != stayer.novelty.kind)
-  home = pick(edit rng, Habitat.all.filter(other => other != parent.home))
+  home = one_of(edit rng, Habitat.all.filter(other => other != parent.home))
   wanderer = Offspring {
     name: names.invent(edit rng, taken + [stayer.name]),
     home,
@@ -202,7 +202,7 @@ fn choose_novelty(
   claim options.has(result)
 
   useful = options.filter(feature => habitat.favored_in(home).has(feature))
-  if not useful.is_empty() and rng.chance(chance_of_adapting) { return pick(edit rng, useful) }
+  if not useful.is_empty() and rng.chance(chance_of_adapting) { return one_of(edit rng, useful) }
 
   bearers = options.map(feature => {
     population.living.count(species => species.looks.feature(feature.kind) == feature)
@@ -226,6 +226,6 @@ fn lowest_of_draws(edit rng: Rng, scores: [Int], draws: Size) -> Size {
   best
 }
 
-fn pick<T: Copy>(edit rng: Rng, options: [T]) -> T {
+fn one_of<T: Copy>(edit rng: Rng, options: [T]) -> T {
   rng.choice(options) else panic("there's something to choose from")
 }
