@@ -76,7 +76,7 @@ pub type App {
   // It's dropped only by the user.
   claim every method except [drop_pick] { (old @pick) is none or @pick is not none }
 
-  // Picking doesn't pause.
+  // Only toggling the pause, stepping back and asking for a generation stop or start the parade.
   claim every method except [toggle_pause, step_back, ask] { @is_paused == old @is_paused }
 
   // A trait stays hidden, and the truth concealed, until the user says otherwise.
@@ -121,6 +121,25 @@ fn App.next_generation(edit self) {
   if @world.generation == @record.furthest() { @record.edit_value(record => record.extend()) }
   @turn_to(@world.generation + 1)
   @parade.refresh(@world.population)
+}
+
+// The world and its clock are just what a tick, a step, both or neither would have left.
+pub spec fn App.has_moved_on(self, earlier: App, has_ticked: Bool, has_stepped: Bool) -> Bool {
+  ticks = earlier.ticks + Int(has_ticked and not earlier.is_paused)
+  world = if ticks == ticks_per_generation { earlier.world.next() } else { earlier.world }
+  if has_stepped {
+    identical(@world, world.next()) and @ticks == 0
+  } else {
+    identical(@world, world) and @ticks == ticks % ticks_per_generation
+  }
+}
+
+pub fn App.toggle_pause(edit self) { @is_paused = not @is_paused }
+
+// Returns the fork that the classifier is shown working on, which is past the last one once it has
+// finished. A paused screen always shows the finished tree.
+pub fn App.join_in_hand(self) -> Size? {
+  if @is_paused { none } else { @sorting_ticks / ticks_per_join }
 }
 
 // Every change of generation comes through here, so the pick can't be left behind.
@@ -183,7 +202,7 @@ pub fn App.cancel_question(edit self) { @typed = none }
 
 // Closes the question, and goes to the generation that was typed, or to the furthest if none was.
 pub fn App.answer(edit self) {
-  claim @typed is none and @is_paused == old @is_paused
+  claim @typed is none
   claim @world.generation == old @world.generation or @parade.has_only(@world.population)
   claim if (old @typed) is some(digits) {
     wanted = if digits.is_empty() { some((old @record).furthest()) } else { digits.to_int() }
@@ -207,7 +226,7 @@ pub fn App.answer(edit self) {
 fn App.go_to(edit self, generation: Int) {
   require @record.has(generation)
 
-  claim @world.generation == generation and @ticks == 0 and @is_paused == old @is_paused
+  claim @world.generation == generation and @ticks == 0
   claim @parade.has_only(@world.population)
 
   @turn_to(generation)
@@ -216,25 +235,10 @@ fn App.go_to(edit self, generation: Int) {
 
 pub fn App.dismiss_refusal(edit self) { @refusal = none }
 
-// The world and its clock are just what a tick, a step, both or neither would have left.
-pub spec fn App.has_moved_on(self, earlier: App, has_ticked: Bool, has_stepped: Bool) -> Bool {
-  ticks = earlier.ticks + Int(has_ticked and not earlier.is_paused)
-  world = if ticks == ticks_per_generation { earlier.world.next() } else { earlier.world }
-  if has_stepped {
-    identical(@world, world.next()) and @ticks == 0
-  } else {
-    identical(@world, world) and @ticks == ticks % ticks_per_generation
-  }
-}
-
-pub fn App.toggle_pause(edit self) { @is_paused = not @is_paused }
-
 pub fn App.toggle_hidden(edit self, kind: Trait) {
   claim every other: Trait {
     @hidden.has(other) == ((old @hidden).has(other) != (other == kind))
   }
-
-  claim @is_paused == old @is_paused
 
   if @hidden.has(kind) { @hidden.retain(other => other != kind) } else { @hidden.push(kind) }
   @sorting_ticks = 0
@@ -376,10 +380,4 @@ pub proof fn hidden_traits_have_no_say(a: App, b: App) {
   claim if a.proposal() returns one {
     if b.proposal() returns other { one == other }
   }
-}
-
-// Returns the fork that the classifier is shown working on, which is past the last one once it has
-// finished. A paused screen always shows the finished tree.
-pub fn App.join_in_hand(self) -> Size? {
-  if @is_paused { none } else { @sorting_ticks / ticks_per_join }
 }

@@ -1,7 +1,8 @@
 // The fossil record: the furthest generation reached, and those just before it.
 import ./evolution { Entry, World }
 
-// How many generations are kept before the furthest.
+// How many generations are kept before the furthest. The claims below say 1000 and not `depth` on
+// purpose: that's the number that users are promised, so a slip here has to fail their proofs.
 pub const depth = 1000
 
 // The oldest world comes first. They're frozen so that a copy of the record can share them.
